@@ -1,0 +1,192 @@
+// Firmware whose variables haven't been placed, and the parser of its text.
+import ./isa { Address, BankSize, Cell, Compute, Instruction, Operand, Test, Update }
+
+// A variable is an array, and most have one byte.
+pub data Variable { name: Text, size: BankSize }
+
+// The instruction's offset counts from the start of `variable`, which is a position in
+// Firmware.variables, and its target is a position in Firmware.statements.
+pub data Statement { instruction: Instruction, variable: Size? = none, line: Size }
+  where instruction is not :select(_), (variable is none) == (instruction.cell() is none)
+
+// Control can't leave the statements, whether by a jump or by running off the end.
+pub data Firmware { variables: List<Variable>, statements: List<Statement> }
+
+pub data Mistake { line: Size, message: Text }
+
+type Meaning = constant(u8) | variable(Size) | label(Size)
+
+// An instruction that's waiting for the names that are declared after it.
+data Pending { line: Size, words: List<Str> }
+
+type Parser { line: Size = 1, names: Map<Text, Meaning> = Map(), variables: List<Variable> = [] }
+
+pub fn parse(source: [u8]) -> Firmware fails Mistake {
+  var parser = Parser {}, pending = List<Pending>()
+  for index, bytes in source.split('\n').list() {
+    parser.line = index + 1
+    words = split_words(bytes.utf8() else fail parser.mistake("this line isn't UTF-8"))
+    rest = parser.declare_names(words, pending.size)
+    if rest.is_empty() { continue }
+    if pending.size == isa.max_words {
+      fail parser.mistake("no Mite holds more than {isa.max_words} instructions")
+    }
+
+    pending.push(Pending { line: parser.line, words: rest })
+  }
+
+  var statements = List<Statement>()
+  for each_pending in pending {
+    parser.line = each_pending.line
+    statements.push(parser.statement(each_pending.words, pending.size))
+  }
+
+  check_end(statements)
+  Firmware { variables: parser.variables, statements }
+}
+
+// Splits a line at its spaces, and leaves out its comment. A quoted character is always one word.
+fn split_words(line: Str) -> List<Str> {
+  var words = List<Str>(), rest = line.trim_start()
+  while not rest.is_empty() and rest[0] != ';' {
+    size = if rest.bytes is ['\'', _, '\'', ..] {
+      3
+    } else {
+      rest.bytes.find_where(byte => byte.is_space() or byte == ';') else rest.size
+    }
+
+    words.push(rest[..size])
+    rest = rest[size..].trim_start()
+  }
+
+  words
+}
+
+fn check_end(statements: [Statement]) fails Mistake {
+  last = statements.last() else fail Mistake { line: 1, message: "there are no instructions" }
+  may_be_skipped = statements is [.., previous, _] and previous.instruction is :skip(_, _)
+  if may_be_skipped or last.instruction is not :jump(_) | :ret | :halt {
+    fail Mistake { line: last.line, message: "end with a jump, ret or halt that can't be skipped" }
+  }
+}
+
+fn Parser.mistake(self, message: Str) -> Mistake { Mistake { line: @line, message } }
+
+// Records the names that a line declares, and returns the words of its instruction, if it has one.
+fn Parser.declare_names(edit self, words: [Str], position: Size) -> [Str] fails Mistake {
+  match words {
+    ["const", name, "=", value] => @declare(name, :constant(@byte(value)))
+    ["const", ..] => fail @mistake("expected const NAME = VALUE")
+    ["var", word] => {
+      (name, subscript) = @split_subscript(word)
+      size = if subscript is some(text) { @number(text) } else { 1 }
+      checked_size = BankSize.of(size) else fail @mistake("an array has 1 to 256 bytes")
+      @declare(name, :variable(@variables.size))
+      @variables.push(Variable { name, size: checked_size })
+    }
+    ["var", ..] => fail @mistake("expected var NAME or var NAME[SIZE]")
+    [first, ..] if first.strip_suffix(":") is some(name) => {
+      @declare(name, :label(position))
+      return words[1..]
+    }
+    else => return words
+  }
+
+  words[..0]
+}
+
+fn Parser.declare(edit self, name: Str, meaning: Meaning) fails Mistake {
+  if not is_name(name) { fail @mistake("`{name}` can't be a name") }
+  if @names.has(name) { fail @mistake("`{name}` is already declared") }
+  @names[name] = meaning
+}
+
+// x stands for the index register.
+fn is_name(word: Str) -> Bool {
+  word.bytes is [first, ..]
+    and not first.is_digit()
+    and word.bytes.all(byte => byte.is_letter() or byte.is_digit() or byte == '_')
+    and word != "x"
+}
+
+fn Parser.statement(self, words: [Str], statement_count: Size) -> Statement fails Mistake {
+  instruction: Instruction = match words {
+    ["in"] => :input
+    ["out"] => :output
+    ["ret"] => :ret
+    ["halt"] => :halt
+    ["jump", label] => :jump(@target(label, statement_count))
+    ["call", label] => :call(@target(label, statement_count))
+    ["bank", ..] => fail @mistake("leave bank switches out, since they're added for you")
+    [mnemonic, operand] => return @statement_with_operand(mnemonic, operand)
+    else => fail @mistake("`{words.join(" ")}` isn't an instruction")
+  }
+
+  Statement { instruction, line: @line }
+}
+
+fn Parser.statement_with_operand(self, mnemonic: Str, word: Str) -> Statement fails Mistake {
+  (operand, variable) = @operand(word)
+  instruction: Instruction = if Compute.all.first_where(it => it.mnemonic == mnemonic)
+      is some(row) {
+    :compute(row, operand)
+  } else if Test.all.first_where(it => it.mnemonic == mnemonic) is some(row) {
+    :skip(row, operand)
+  } else if Update.all.first_where(it => it.mnemonic == mnemonic) is some(row) {
+    :memory(cell) = operand else fail @mistake("{mnemonic} needs a variable")
+    :update(row, cell)
+  } else {
+    fail @mistake("`{mnemonic} {word}` isn't an instruction")
+  }
+
+  Statement { instruction, variable, line: @line }
+}
+
+fn Parser.target(self, name: Str, statement_count: Size) -> Address fails Mistake {
+  some(:label(position)) = @names.get(name) else fail @mistake("`{name}` isn't a label")
+  if position == statement_count { fail @mistake("no instruction follows `{name}`") }
+  position
+}
+
+// Returns the operand, and its variable if it has one.
+fn Parser.operand(self, word: Str) -> (Operand, Size?) fails Mistake {
+  if word.starts_with("'") { return (:literal(@byte(word)), none) }
+  (name, subscript) = @split_subscript(word)
+  some(:variable(variable)) = @names.get(name) else {
+    if subscript is not none { fail @mistake("`{name}` isn't a variable") }
+    return (:literal(@byte(word)), none)
+  }
+
+  if subscript == "x" {
+    return (:memory(Cell { offset: 0, is_indexed: true }), variable)
+  }
+
+  element = if subscript is some(text) { @number(text) } else { 0 }
+  if element >= @variables[variable].size { fail @mistake("`{word}` is past the end of `{name}`") }
+  (:memory(Cell { offset: u8(element) }), variable)
+}
+
+// Splits "name[subscript]" into its two parts.
+fn Parser.split_subscript(self, word: Str) -> (Str, Str?) fails Mistake {
+  from word
+
+  (name, some(rest)) = word.cut('[') else return (word, none)
+  (name, rest.strip_suffix("]") else fail @mistake("expected ] at the end of `{word}`"))
+}
+
+fn Parser.byte(self, word: Str) -> u8 fails Mistake {
+  u8.of(@number(word)) else fail @mistake("`{word}` isn't from 0 to 255")
+}
+
+fn Parser.number(self, word: Str) -> Int fails Mistake {
+  if word.bytes is ['\'', character, '\''] { return character }
+  if @names.get(word) is some(:constant(value)) { return value }
+  if is_name(word) and not @names.has(word) { fail @mistake("`{word}` isn't declared") }
+  value = if word.strip_prefix("0x") is some(hex) {
+    hex.parse_digits(16)
+  } else {
+    word.parse_digits(10)
+  }
+
+  value else fail @mistake("can't read `{word}` as a number")
+}

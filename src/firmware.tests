@@ -1,0 +1,76 @@
+test "every kind of line" {
+  source = """
+    ; A comment, and then a blank line.
+
+    const count = 3
+    var log[count]
+    top: load ';'    ; a quoted semicolon starts no comment
+      skiplt later;nor does one need a space
+    again:
+      store log[2]
+      xor 0xfF
+      inc log[x]
+      index count
+      call again
+      add ' '
+      jump top\r
+    var later
+    """
+
+  firmware = parse(source)
+  expect firmware.variables
+    == [Variable { name: "log", size: 3 }, Variable { name: "later", size: 1 }]
+  expect firmware.statements == [
+    Statement { line: 5, instruction: :compute(:load, :literal(';')) },
+    Statement { line: 6, instruction: :skip(:less, :memory(Cell { offset: 0 })), variable: 1 },
+    Statement { line: 8, instruction: :update(:store, Cell { offset: 2 }), variable: 0 },
+    Statement { line: 9, instruction: :compute(:bit_xor, :literal(255)) },
+    Statement {
+      line: 10,
+      instruction: :update(:increment, Cell { offset: 0, is_indexed: true }),
+      variable: 0,
+    },
+    Statement { line: 11, instruction: :compute(:index, :literal(3)) },
+    Statement { line: 12, instruction: :call(2) },
+    Statement { line: 13, instruction: :compute(:add, :literal(' ')) },
+    Statement { line: 14, instruction: :jump(0) },
+  ]
+}
+
+fn complaint(source: [u8]) -> Text {
+  _ = parse(source) catch mistake { return "{mistake.line}: {mistake.message}" }
+  "none"
+}
+
+test complaint {
+  ""                          => "1: there are no instructions"
+  "in\nout"                   => "2: end with a jump, ret or halt that can't be skipped"
+  "skipeq 1\nhalt"            => "2: end with a jump, ret or halt that can't be skipped"
+  "jump end\nend:"            => "1: no instruction follows `end`"
+  "var a\ncall a"             => "2: `a` isn't a label"
+  "var a\na: halt"            => "2: `a` is already declared"
+  "var x"                     => "1: `x` can't be a name"
+  "2go: halt"                 => "1: `2go` can't be a name"
+  "var a b"                   => "1: expected var NAME or var NAME[SIZE]"
+  "const a 1"                 => "1: expected const NAME = VALUE"
+  "var a[0]"                  => "1: an array has 1 to 256 bytes"
+  "var a[257]"                => "1: an array has 1 to 256 bytes"
+  "var a[2"                   => "1: expected ] at the end of `a[2`"
+  "var a[2]\nload a[2]"       => "2: `a[2]` is past the end of `a`"
+  "load a"                    => "1: `a` isn't declared"
+  "load a[1]"                 => "1: `a` isn't a variable"
+  "load 256"                  => "1: `256` isn't from 0 to 255"
+  "load -1"                   => "1: can't read `-1` as a number"
+  "load 99999999999999999999" => "1: can't read `99999999999999999999` as a number"
+  "load '['\nhalt"            => "none"
+  "store 1"                   => "1: store needs a variable"
+  "bank 1"                    => "1: leave bank switches out, since they're added for you"
+  "load"                      => "1: `load` isn't an instruction"
+  "fly 1"                     => "1: `fly 1` isn't an instruction"
+  ['\n', 0xFF]                => "2: this line isn't UTF-8"
+}
+
+test "the longest firmware" {
+  expect complaint("halt\n".repeat(4096)) == "none"
+  expect complaint("halt\n".repeat(4097)) == "4097: no Mite holds more than 4096 instructions"
+}
