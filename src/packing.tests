@@ -1,0 +1,52 @@
+import random
+import ./layout
+
+const chip = Chip { banks: 3, bank_size: 10 }
+
+type SmallSizes = List<SmallSize> where it.size <= 7
+type SmallSize = Int where 2 <= it <= 8
+
+// Tries every bank for every variable.
+fn can_fit(sizes: [BankSize], room: [Int]) -> Bool {
+  size = sizes.first() else return true
+  for bank, free in room {
+    var left = copy room
+    left[bank] -= size
+    if free >= size and can_fit(sizes[1..], left) { return true }
+  }
+
+  false
+}
+
+test "variables are packed whenever they can be" (small_sizes: SmallSizes) {
+  sizes = small_sizes.map(size => BankSize(size))
+  if can_fit(sizes, [10, 10, 10]) {
+    expect layout.lay_out(chip, sizes, pack(chip, sizes)) is not none
+  } else {
+    expect pack(chip, sizes) fails :too_many_bytes | :no_arrangement
+  }
+}
+
+test "a fit that neither the declared order nor largest-first finds" {
+  expect pack(Chip { banks: 2, bank_size: 10 }, [5, 4, 4, 3, 2, 2]) == [0, 1, 1, 0, 0, 1]
+}
+
+test "full banks that were cut into pieces are put back together" (seed: u64) {
+  largest = Chip { banks: 8, bank_size: 256 }
+  var rng = random.new(seed), sizes = List<BankSize>()
+  for _ in 0..8 {
+    (first, second) = (rng.between(60, 100), rng.between(60, 100))
+    sizes.extend([BankSize(first), BankSize(second), BankSize(256 - first - second)])
+  }
+
+  rng.shuffle(edit sizes)
+  expect layout.lay_out(largest, sizes, pack(largest, sizes)) is not none
+}
+
+test "each reason for having no room" {
+  expect pack(chip, [1, 11]) fails :too_large(1)
+  expect pack(chip, [10, 10, 10, 1]) fails :too_many_bytes
+  expect pack(chip, [6, 6, 6, 6], max_steps: 0) fails :no_arrangement
+  expect pack(chip, [7, 7, 7, 4]) fails :no_arrangement
+  expect pack(chip, [7, 7, 7, 4], max_steps: 2) fails :gave_up
+}
