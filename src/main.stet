@@ -2,24 +2,75 @@
 import cli
 import io
 import system
+import ./build
+import ./firmware { Firmware }
 import ./image
+import ./isa { Chip }
 import ./machine
+import ./packing
 
 // Places firmware's variables in memory banks, and adds only the bank switches that it needs.
 type Command =
-  | run(image: cli.File, Run)  // run an image, on standard input and output
+  | build(firmware: cli.File, BuildOptions)  // turn firmware into a runnable image
+  | run(image: cli.File, RunOptions)         // run an image, on standard input and output
 
-data Run {
+data BuildOptions {
+  out: cli.File,                  // where to write the image
+  banks: isa.BankCount = 4,       // the chip's banks of data memory
+  bank_size: isa.BankSize = 32,   // the bytes in each bank
+  words: build.WordCount = 1024,  // the chip's words of program memory
+}
+
+data RunOptions {
   max_steps: Size?,  // give up after N instructions
 }
 
 Command is cli.Cli
-Run is cli.Cli
+BuildOptions is cli.Cli { out as "-o --out IMAGE" }
+RunOptions is cli.Cli
 
 // The message says what's wrong with the firmware or the image.
 data Refused { message: Text }
 
-fn run_image(file: cli.File, options: Run) {
+fn build_image(file: cli.File, options: BuildOptions) {
+  source = firmware.parse(io.read(file.path())) catch firmware.Mistake(mistake) {
+    fail Refused { message: "{file.path()}:{mistake.line}: {mistake.message}" }
+  }
+
+  if io.is_same_file(file.path(), options.out.path()) {
+    fail Refused { message: "the image would replace the firmware" }
+  }
+
+  chip = Chip { banks: options.banks, bank_size: options.bank_size }
+  built = build.build(source, chip, options.words) catch e {
+    problem = match e {
+      packing.NoRoom(reason) => explain(reason, source, chip)
+      build.TooLong(code) => "the code needs {code.words} words, but the chip has {options.words}"
+    }
+
+    fail Refused { message: "{file.path()}: {problem}" }
+  }
+
+  io.save(options.out.path(), image.encode(built.image))
+}
+
+fn explain(reason: packing.NoRoom, source: Firmware, chip: Chip) -> Text {
+  memory = "{chip.banks} banks of {chip.bank_size}"
+  match reason {
+    :too_many_bytes => {
+      bytes = source.variables.sum(variable => Int(variable.size))
+      "the variables need {bytes} bytes, but the chip has {memory}"
+    }
+    :too_large(position) => {
+      variable = source.variables[position]
+      "`{variable.name}` needs {variable.size} bytes, but a bank has {chip.bank_size}"
+    }
+    :no_arrangement => "the arrays can't fit in {memory} bytes unless one straddles two"
+    :gave_up => "gave up on fitting the arrays in {memory} bytes, though there may be a way"
+  }
+}
+
+fn run_image(file: cli.File, options: RunOptions) {
   loaded = image.decode(io.read(file.path())) catch image.Damaged(damage) {
     fail Refused { message: "{file.path()}: {damage}" }
   }
@@ -52,6 +103,7 @@ fn main() -> u8 {
   command = cli.read<Command>("banker") catch e { return cli.report(e) }
   {
     match command {
+      :build(file, options) => build_image(file, options)
       :run(file, options) => run_image(file, options)
     }
   } catch e {

@@ -1,6 +1,6 @@
 // These tests run the real main on a simulated machine.
-import server/scenarios { CommandResult, run_command, write_file }
-import ./isa { Chip, Instruction }
+import server/scenarios { CommandResult, read_file, run_command, write_file }
+import ./isa { Instruction }
 
 fn with_tool(scene: fn()) { scenarios.run(main, autostart: false, scene) }
 
@@ -29,5 +29,51 @@ test "run says why it stopped" with scenarios {
     write_image([:jump(0)])
     expect run_command("run a.bin --max-steps 50")
       == refusal(1, "still running after --max-steps instructions")
+  })
+}
+
+fn build_source(source: Str, options: Str = "") -> CommandResult {
+  write_file("a.mite", source)
+  run_command("build a.mite -o a.bin {options}")
+}
+
+const swapper = """
+  var first[32]
+  var second
+  top: in
+    store first
+    in
+    store second
+    out
+    load first
+    out
+    jump top
+  """
+
+test "what build writes can be run" with scenarios {
+  with_tool(() => {
+    expect build_source(swapper).exit_code == 0
+    expect run_command("run a.bin", input: "abcd") == CommandResult { stdout: "badc" }
+  })
+}
+
+test "build says why it refuses, and leaves the old image" with scenarios {
+  with_tool(() => {
+    write_file("a.bin", "old")
+    expect build_source("in\nstore a") == refusal(1, "a.mite:2: `a` isn't declared")
+    expect build_source("var a[33]\nhalt")
+      == refusal(1, "a.mite: `a` needs 33 bytes, but a bank has 32")
+    expect build_source("var a\nvar b\nvar c\nhalt", "--banks 2 --bank-size 1")
+      == refusal(1, "a.mite: the variables need 3 bytes, but the chip has 2 banks of 1")
+    expect build_source("var a[20]\nvar b[20]\nvar c[20]\nhalt", "--banks 2")
+      == refusal(1, "a.mite: the arrays can't fit in 2 banks of 32 bytes unless one straddles two")
+    expect build_source("in\nout\nhalt", "--words 2")
+      == refusal(1, "a.mite: the code needs 3 words, but the chip has 2")
+    expect build_source("halt", each("--banks 9", "--bank-size 0", "--words 4097")).exit_code == 2
+    expect read_file("a.bin") == "old"
+
+    expect run_command("build a.mite -o ./a.mite")
+      == refusal(1, "the image would replace the firmware")
+    expect read_file("a.mite") == "halt"
   })
 }

@@ -1,0 +1,29 @@
+// The whole pass, from parsed firmware to an image.
+import ./emit
+import ./firmware { Firmware }
+import ./image { Image }
+import ./isa { Chip }
+import ./layout { Place }
+import ./packing
+import ./switches
+
+pub type WordCount = Int where 1 <= it <= isa.max_words
+
+pub data Build { image: Image, places: List<Place> }
+
+pub data TooLong { words: Size }
+
+pub fn build(firmware: Firmware, chip: Chip, max_words: WordCount) -> Build
+    fails packing.NoRoom | TooLong {
+  statements = firmware.statements
+  sizes = firmware.variables.map(variable => variable.size)
+  banks = packing.pack(chip, sizes)
+  places = layout.lay_out(chip, sizes, banks) else panic("the banks were chosen to fit")
+
+  chosen = switches.for_every_access(statements.size, switches.find_demands(statements), banks)
+  words = emit.count_words(statements, chosen)
+  if words > max_words { fail TooLong { words } }
+
+  assembly = emit.emit(statements, places, chosen)
+  Build { image: Image { chip, code: assembly.code }, places }
+}

@@ -1,0 +1,40 @@
+import random
+import ./machine
+import ./model { small_chip }
+
+fn run(image: Image, input: [u8], max_steps: Size) -> (List<u8>, Bool) {
+  var output = List<u8>(), used = 0
+  ending = machine.run(
+    image,
+    max_steps,
+    () => {
+      used += 1
+      input.get(used - 1)
+    },
+    byte => output.push(byte),
+  )
+
+  (output, ending is not :out_of_steps)
+}
+
+test "the image does what the firmware says" (seed: u64, has_recursion: Bool) {
+  source = firmware.parse(model.random_source(seed, has_recursion))
+  built = build(source, small_chip, isa.max_words)
+  var rng = random.new(seed)
+  input = List.filled_by(20, _ => u8(rng.below(4)))
+
+  // A statement takes from one to three of the machine's steps.
+  (expected, has_ended) = model.interpret(source, input, 500)
+  if has_ended {
+    expect run(built.image, input, 1500) == (expected, true)
+  } else {
+    expect run(built.image, input, 1500).0.starts_with(expected)
+    expect expected.starts_with(run(built.image, input, 500).0)
+  }
+}
+
+test "switches count against program memory" {
+  source = firmware.parse("var a[4]\nvar b\ninc a\ninc b\nhalt")
+  expect build(source, small_chip, 5).image.code.size == 5
+  expect build(source, small_chip, 4) fails TooLong { words: 5 }
+}

@@ -1,0 +1,94 @@
+// Random firmware, and plain models that say what should become of it.
+import random
+import ./firmware { Firmware }
+import ./isa { Chip }
+
+// Whatever `random_source` declares fits in this chip, but never in one bank.
+pub const small_chip = Chip { banks: 3, bank_size: 4 }
+
+const variables: Text = "var a\nvar list[3]\nvar b\nvar c\nvar pair[2]\nvar d\nvar e\n"
+const cells: List<Text> = ["a", "b", "c", "d", "e", "list[2]", "list[x]", "pair", "pair[x]"]
+const routine_count = 4
+
+// Every line has a label, so a jump can land anywhere, such as behind a skip or in another routine.
+// Without recursion, control only passes to later routines.
+pub fn random_source(seed: u64, has_recursion: Bool) -> Text {
+  var rng = random.new(seed), source = variables
+  length = rng.between(2, 12)
+  for routine in 0..routine_count {
+    for line in 0..length {
+      source.add("r{routine}_{line}: ")
+      source.add(random_line(edit rng, routine, length, has_recursion))
+      source.add("\n")
+    }
+
+    source.add("r{routine}_{length}: out\n")
+    source.add(if routine == 0 { "in\njump r0_0\n" } else { "ret\n" })
+  }
+
+  source
+}
+
+fn random_line(edit rng: random.Rng, routine: Int, length: Int, has_recursion: Bool) -> Text {
+  cell = cells[rng.below(cells.size)]
+  skip = isa.Test.all[rng.below(isa.Test.all.size)].mnemonic
+  other = rng.between(if has_recursion { 1 } else { routine + 1 }, routine_count + 1)
+  match rng.below(20) {
+    0 => "in"
+    1 => "out"
+    2 => "index {rng.below(2)}"
+    3 | 4 => "store {cell}"
+    5 => "inc {cell}"
+    6 => "dec {cell}"
+    7 => "load {cell}"
+    8 | 9 => "add {cell}"
+    10 | 11 => "{skip} {cell}"
+    12 | 13 => "{skip} {rng.below(4)}"
+    14 => "jump r{routine}_{rng.between(0, length)}"
+    15 if routine > 0 => "ret"
+    16 if routine > 0 and other < routine_count => "jump r{other}_{rng.below(length)}"
+    17..=19 if other < routine_count => "call r{other}_0"
+    else => "out"
+  }
+}
+
+// Runs firmware as it's written, with no banks. Returns its output, and whether it came to an end.
+pub fn interpret(source: Firmware, input: [u8], max_steps: Int) -> (List<u8>, Bool) {
+  var memory = source.variables.map(variable => List.filled(variable.size, u8(0)))
+  var a = u8(0), x = 0, at = 0, used = 0, stack = List<Int>(), output = List<u8>()
+  for _ in 0..max_steps {
+    statement = source.statements[at]
+    at += 1
+    variable = statement.variable else 0
+    element = match statement.instruction.cell() {
+      some(cell) => if cell.is_indexed { x } else { Int(cell.offset) }
+      none => 0
+    }
+
+    match statement.instruction {
+      :compute(:index, :literal(value)) => x = value
+      :compute(:load, :memory(_)) => a = memory[variable][element]
+      :compute(:add, :memory(_)) => a = a +% memory[variable][element]
+      :update(:store, _) => memory[variable][element] = a
+      :update(:increment, _) => memory[variable][element] = memory[variable][element] +% 1
+      :update(:decrement, _) => memory[variable][element] = memory[variable][element] -% 1
+      :skip(condition, :literal(value)) => at += Int(condition.passes(a, value))
+      :skip(condition, :memory(_)) => at += Int(condition.passes(a, memory[variable][element]))
+      :jump(target) => at = target
+      :call(target) => {
+        if stack.size == 8 { return (output, true) }
+        stack.push(at)
+        at = target
+      }
+      :ret => at = stack.pop() else return (output, true)
+      :input => {
+        a = input.get(used) else return (output, true)
+        used += 1
+      }
+      :output => output.push(a)
+      else => panic("random_source doesn't write this instruction")
+    }
+  }
+
+  (output, false)
+}
