@@ -9,7 +9,8 @@ import ./switches
 
 pub type WordCount = Int where 1 <= it <= isa.max_words
 
-pub data Build { image: Image, places: List<Place> }
+// `origins` has each word's statement, and `places` has each variable's place.
+pub data Build { image: Image, origins: List<Size>, places: List<Place> }
 
 pub data TooLong { words: Size }
 
@@ -20,10 +21,10 @@ pub fn build(firmware: Firmware, chip: Chip, max_words: WordCount) -> Build
   banks = packing.pack(chip, sizes)
   places = layout.lay_out(chip, sizes, banks) else panic("the banks were chosen to fit")
 
-  chosen = switches.for_every_access(statements.size, switches.find_demands(statements), banks)
+  chosen = switches.where_needed(statements.size, switches.find_demands(firmware), banks)
   words = emit.count_words(statements, chosen)
   if words > max_words { fail TooLong { words } }
 
   assembly = emit.emit(statements, places, chosen)
-  Build { image: Image { chip, code: assembly.code }, places }
+  Build { image: Image { chip, code: assembly.code }, origins: assembly.origins, places }
 }

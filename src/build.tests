@@ -33,8 +33,25 @@ test "the image does what the firmware says" (seed: u64, has_recursion: Bool) {
   }
 }
 
+test "every path brings each access its variable's bank" (seed: u64, has_recursion: Bool) {
+  source = firmware.parse(model.random_source(seed, has_recursion))
+  built = build(source, small_chip, isa.max_words)
+  for address, banks in model.possible_banks(built.image.code) {
+    if built.image.code[address].cell() is none { continue }
+    variable = source.statements[built.origins[address]].variable else panic("it's an access")
+    expect banks.all(bank => bank == built.places[variable].bank)
+  }
+}
+
+test "some path brings each switch another bank" (seed: u64) {
+  built = build(firmware.parse(model.random_source(seed, false)), small_chip, isa.max_words)
+  for address, banks in model.possible_banks(built.image.code) {
+    if built.image.code[address] is :select(bank) { expect banks.any(other => other != bank) }
+  }
+}
+
 test "switches count against program memory" {
   source = firmware.parse("var a[4]\nvar b\ninc a\ninc b\nhalt")
-  expect build(source, small_chip, 5).image.code.size == 5
-  expect build(source, small_chip, 4) fails TooLong { words: 5 }
+  expect build(source, small_chip, 4).image.code.size == 4
+  expect build(source, small_chip, 3) fails TooLong { words: 4 }
 }

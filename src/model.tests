@@ -1,7 +1,7 @@
 // Random firmware, and plain models that say what should become of it.
 import random
 import ./firmware { Firmware }
-import ./isa { Chip }
+import ./isa { Chip, Instruction }
 
 // Whatever `random_source` declares fits in this chip, but never in one bank.
 pub const small_chip = Chip { banks: 3, bank_size: 4 }
@@ -91,4 +91,27 @@ pub fn interpret(source: Firmware, input: [u8], max_steps: Int) -> (List<u8>, Bo
   }
 
   (output, false)
+}
+
+// Follows every path, with its whole stack, and returns the banks that can be selected at each
+// address. Paths that nest calls more than four deep are left out, which takes recursion.
+pub fn possible_banks(code: [Instruction]) -> List<Set<Int>> {
+  var banks = List.filled(code.size, Set<Int>()), seen = Set<(Int, Int, List<Int>)>()
+  var pending: List<(Int, Int, List<Int>)> = [(0, 0, [])]
+  while pending.pop() is some(state) {
+    (at, bank, stack) = state
+    if stack.size > routine_count or not seen.add(state) { continue }
+    banks[at].add(bank)
+    match code[at] {
+      :select(other) => pending.push((at + 1, other, stack))
+      :skip(_, _) => pending.extend([(at + 1, bank, stack), (at + 2, bank, stack)])
+      :jump(target) => pending.push((target, bank, stack))
+      :call(target) => pending.push((target, bank, stack + [at + 1]))
+      :ret => if stack.last() is some(back) { pending.push((back, bank, stack[..stack.size - 1])) }
+      :halt => {}
+      else => pending.push((at + 1, bank, stack))
+    }
+  }
+
+  banks
 }

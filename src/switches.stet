@@ -1,33 +1,72 @@
 // Decides where the bank switches go.
-import ./firmware { Statement }
+//
+// Once a demand has been met, its variable's bank is selected, with or without a switch. So which
+// bank is selected at any point depends only on which demand came last, and that can be worked out
+// before any variable is placed.
+import bitset { BitSet }
+import ./firmware { Firmware, Statement }
+import ./flow
 import ./isa { Bank }
 
 // The bank of `variable` has to be selected when control reaches the statement `at`.
-pub data Demand { at: Size, variable: Size }
+pub data Demand {
+  at: Size,
+  variable: Size,
+  previous: BitSet,    // The variables whose demands can come just before this one.
+  may_be_first: Bool,  // Whether the bank that reset selected can still be selected here.
+}
 
-// Returns one demand for each access, in order. An access that only skips can lead to has its
-// demand ahead of them if they use no memory themselves, which saves widening them.
-pub fn find_demands(statements: [Statement]) -> List<Demand> {
+// Returns one demand for each access, in order.
+pub fn find_demands(firmware: Firmware) -> List<Demand> {
+  marks = demanded_variables(firmware.statements)
+  reset = firmware.variables.size
+  code = firmware.statements.map(statement => statement.instruction)
+  arriving = flow.analyze(code, marks, reset, reset + 1).arriving
+
+  var demands = List<Demand>()
+  for at, mark in marks {
+    variable = mark else continue
+    var previous = arriving[at]
+    may_be_first = previous.remove(reset)
+    demands.push(Demand { at, variable, previous, may_be_first })
+  }
+
+  demands
+}
+
+// Returns, for each statement, the variable whose bank it demands. If the only way to an access is
+// through skips that use no memory, the first of them makes its demand, so that none is widened.
+fn demanded_variables(statements: [Statement]) -> List<Size?> {
   var is_target = List.filled(statements.size, false)
   for statement in statements {
     if statement.instruction is :jump(target) | :call(target) { is_target[target] = true }
   }
 
-  var demands = List<Demand>()
+  var demanded: List<Size?> = List.filled(statements.size, none)
   for at, statement in statements {
     variable = statement.variable else continue
     var first = at
     while first > 0 and statements[first - 1].instruction is :skip(_, _) { first -= 1 }
     can_move = statements[first..at].all(skip => skip.variable is none)
       and not is_target[first + 1..at + 1].has(true)
-    demands.push(Demand { at: if can_move { first } else { at }, variable })
+    demanded[if can_move { first } else { at }] = variable
   }
 
-  demands
+  demanded
 }
 
-// Returns, for each statement, the bank to select just before it, with a switch for every demand.
-pub fn for_every_access(statement_count: Size, demands: [Demand], banks: [Bank]) -> List<Bank?> {
+fn Demand.is_already_met(self, banks: [Bank]) -> Bool {
+  bank = banks[@variable]
+  (bank == 0 or not @may_be_first) and @previous.iter().all(other => banks[other] == bank)
+}
+
+// Returns, for each statement, the bank to select just before it, unless that's certain already.
+pub fn where_needed(statement_count: Size, demands: [Demand], banks: [Bank]) -> List<Bank?> {
+  for_every_demand(statement_count, demands.filter(it => not it.is_already_met(banks)), banks)
+}
+
+// Returns, for each statement, the bank that it demands.
+pub fn for_every_demand(statement_count: Size, demands: [Demand], banks: [Bank]) -> List<Bank?> {
   var switches: List<Bank?> = List.filled(statement_count, none)
   for demand in demands { switches[demand.at] = banks[demand.variable] }
   switches
