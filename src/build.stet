@@ -5,6 +5,7 @@ import ./image { Image }
 import ./isa { Chip }
 import ./layout { Place }
 import ./packing
+import ./placement
 import ./switches
 
 pub type WordCount = Int where 1 <= it <= isa.max_words
@@ -18,10 +19,11 @@ pub fn build(firmware: Firmware, chip: Chip, max_words: WordCount) -> Build
     fails packing.NoRoom | TooLong {
   statements = firmware.statements
   sizes = firmware.variables.map(variable => variable.size)
-  banks = packing.pack(chip, sizes)
+  demands = switches.find_demands(firmware)
+  banks = placement.improve(firmware, chip, demands, packing.pack(chip, sizes))
   places = layout.lay_out(chip, sizes, banks) else panic("the banks were chosen to fit")
 
-  chosen = switches.where_needed(statements.size, switches.find_demands(firmware), banks)
+  chosen = switches.where_needed(statements.size, demands, banks)
   words = emit.count_words(statements, chosen)
   if words > max_words { fail TooLong { words } }
 

@@ -12,6 +12,13 @@ pub data Statement { instruction: Instruction, variable: Size? = none, line: Siz
 // Control can't leave the statements, whether by a jump or by running off the end.
 pub data Firmware { variables: List<Variable>, statements: List<Statement> }
 
+// Returns how many skips come in an unbroken run just before the statement `at`.
+pub fn skips_before(statements: [Statement], at: Size) -> Size {
+  var first = at
+  while first > 0 and statements[first - 1].instruction is :skip(_, _) { first -= 1 }
+  at - first
+}
+
 pub data Mistake { line: Size, message: Text }
 
 type Meaning = constant(u8) | variable(Size) | label(Size)

@@ -17,10 +17,10 @@ pub data Demand {
 }
 
 // Returns one demand for each access, in order.
-pub fn find_demands(firmware: Firmware) -> List<Demand> {
-  marks = demanded_variables(firmware.statements)
-  reset = firmware.variables.size
-  code = firmware.statements.map(statement => statement.instruction)
+pub fn find_demands(source: Firmware) -> List<Demand> {
+  marks = demanded_variables(source.statements)
+  reset = source.variables.size
+  code = source.statements.map(statement => statement.instruction)
   arriving = flow.analyze(code, marks, reset, reset + 1).arriving
 
   var demands = List<Demand>()
@@ -45,8 +45,7 @@ fn demanded_variables(statements: [Statement]) -> List<Size?> {
   var demanded: List<Size?> = List.filled(statements.size, none)
   for at, statement in statements {
     variable = statement.variable else continue
-    var first = at
-    while first > 0 and statements[first - 1].instruction is :skip(_, _) { first -= 1 }
+    first = at - firmware.skips_before(statements, at)
     can_move = statements[first..at].all(skip => skip.variable is none)
       and not is_target[first + 1..at + 1].has(true)
     demanded[if can_move { first } else { at }] = variable

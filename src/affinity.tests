@@ -1,0 +1,24 @@
+const chip = Chip { banks: 2, bank_size: 2 }
+
+fn affinity_of(code: Str) -> Affinity {
+  source = firmware.parse("var a\nvar b\nvar c\nvar d\n{code}\nhalt")
+  Affinity.new(source, chip, switches.find_demands(source))
+}
+
+test "a group costs a word for each switch, and one for each skip that's widened" {
+  expect affinity_of("inc a\ninc b\ninc b\ninc a\nskipz a\ninc c").groups == [
+    Group { members: [0, 4], words: 1 },
+    Group { members: [0, 1], words: 2 },
+    Group { members: [0, 2], words: 2 },
+  ]
+}
+
+test "a group that no bank can hold is left out" {
+  expect affinity_of("skipz a\ninc b\ninc c").groups.map(group => group.members) == [[0, 4], [0, 1]]
+}
+
+test "banks grow around the variables that are used together" (seed: u64) {
+  var rng = random.new(seed)
+  banks = affinity_of("inc a\ninc c\ninc a\ninc c\ninc b\ninc d\ninc b\ninc d").grow_banks(edit rng)
+  expect banks is some([a, b, c, d, _]) and a == c and b == d and a != b
+}

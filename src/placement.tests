@@ -1,0 +1,33 @@
+import ./layout
+import ./model { small_chip }
+import ./packing
+
+// Returns the size of the code in the order of declaration, and after placement.
+fn sizes_before_and_after(source: Firmware, chip: Chip) -> (Size, Size) {
+  sizes = source.variables.map(variable => variable.size)
+  demands = switches.find_demands(source)
+  start = packing.pack(chip, sizes)
+  banks = improve(source, chip, demands, start)
+  expect layout.lay_out(chip, sizes, banks) is not none
+  (count_words(source, demands, start), count_words(source, demands, banks))
+}
+
+test "placement fits, and never makes the code longer" (seed: u64) {
+  source = firmware.parse(model.random_source(seed, true))
+  (before, after) = sizes_before_and_after(source, small_chip)
+  expect after <= before
+}
+
+test "four tasks whose variables were declared in turn get a bank each" {
+  var text = ""
+  for i in 0..8 {
+    for task in 0..4 { text.add("var v{task}_{i}\n") }
+  }
+
+  for task in reverse 0..4 {
+    for i in 0..24 { text.add("inc v{task}_{i * 3 % 8}\n") }
+  }
+
+  source = firmware.parse("{text}halt")
+  expect sizes_before_and_after(source, Chip { banks: 4, bank_size: 8 }).1 == 97 + 3
+}
