@@ -4,6 +4,7 @@
 // few good tries.
 import random
 import ./affinity { Affinity }
+import ./annealing
 import ./emit
 import ./firmware { Firmware }
 import ./isa { Bank, Chip }
@@ -17,7 +18,8 @@ pub fn improve(source: Firmware, chip: Chip, demands: [Demand], start: [Bank]) -
   ties = Affinity.new(source, chip, demands)
   var rng = random.new(0), best = copy start
   for _ in 0..tries {
-    banks = with_reset_in_bank_0(ties.grow_banks(edit rng) else continue)
+    grown = ties.grow_banks(edit rng) else (copy best + [0])
+    banks = with_reset_in_bank_0(annealing.anneal(ties, grown, edit rng))
     if count_words(source, demands, banks) < count_words(source, demands, best) { best = banks }
   }
 

@@ -31,3 +31,23 @@ test "four tasks whose variables were declared in turn get a bank each" {
   source = firmware.parse("{text}halt")
   expect sizes_before_and_after(source, Chip { banks: 4, bank_size: 8 }).1 == 97 + 3
 }
+
+// Tries every bank for every variable.
+fn fewest_words(source: Firmware, chip: Chip) -> Size? {
+  sizes = source.variables.map(variable => variable.size)
+  demands = switches.find_demands(source)
+  List
+    .filled_by(
+      chip.banks.pow(sizes.size),
+      choice => List.filled_by(sizes.size, i => Bank(choice / chip.banks.pow(i) % chip.banks)),
+    )
+    .filter(banks => layout.lay_out(chip, sizes, banks) is not none)
+    .map(banks => count_words(source, demands, banks))
+    .min()
+}
+
+// The search doesn't promise the best, so the seeds are fixed.
+test "on small firmware, no placement is better" {
+  source = firmware.parse(model.random_source(u64(each(0..40)), true))
+  expect sizes_before_and_after(source, small_chip).1 == fewest_words(source, small_chip)
+}
