@@ -3,24 +3,36 @@ import ./emit
 import ./firmware { Firmware }
 import ./image { Image }
 import ./isa { Chip }
-import ./layout { Place }
+import ./layout
 import ./packing
 import ./placement
+import ./program { Program }
+import ./safety { Evidence }
 import ./switches
 
 pub type WordCount = Int where 1 <= it <= isa.max_words
 
-// `origins` has each word's statement, and `places` has each variable's place.
-pub data Build { image: Image, origins: List<Size>, places: List<Place> }
-
 pub data TooLong { words: Size }
 
-pub fn build(firmware: Firmware, chip: Chip, max_words: WordCount) -> Build
+pub data Build { program: Program, evidence: List<Evidence> }
+
+pub fn build(source: Firmware, chip: Chip, max_words: WordCount) -> Build
     fails packing.NoRoom | TooLong {
-  statements = firmware.statements
-  sizes = firmware.variables.map(variable => variable.size)
-  demands = switches.find_demands(firmware)
-  banks = placement.improve(firmware, chip, demands, packing.pack(chip, sizes))
+  claim if succeeds { safety.is_safe(result.program, result.evidence) }
+  claim if succeeds { emit.no_switch_follows_a_skip(result.program.image.code) }
+  claim if succeeds {
+    layout.is_sound(chip, source.variables.map(variable => variable.size), result.program.places)
+  }
+
+  claim if succeeds {
+    result.program.source == source and result.program.image.chip == chip
+  }
+
+  statements = source.statements
+  sizes = source.variables.map(variable => variable.size)
+  start = packing.pack(chip, sizes)
+  demands = switches.find_demands(source)
+  banks = placement.improve(source, chip, demands, start)
   places = layout.lay_out(chip, sizes, banks) else panic("the banks were chosen to fit")
 
   chosen = switches.where_needed(statements.size, demands, banks)
@@ -28,5 +40,9 @@ pub fn build(firmware: Firmware, chip: Chip, max_words: WordCount) -> Build
   if words > max_words { fail TooLong { words } }
 
   assembly = emit.emit(statements, places, chosen)
-  Build { image: Image { chip, code: assembly.code }, origins: assembly.origins, places }
+  image = Image { chip, code: assembly.code }
+  program = Program { source, image, origins: assembly.origins, places }
+  evidence = safety.find_evidence(assembly.code)
+  if not safety.is_safe(program, evidence) { panic("an access may have the wrong bank selected") }
+  Build { program, evidence }
 }

@@ -19,7 +19,7 @@ fn run(image: Image, input: [u8], max_steps: Size) -> (List<u8>, Bool) {
 
 test "the image does what the firmware says" (seed: u64, has_recursion: Bool) {
   source = firmware.parse(model.random_source(seed, has_recursion))
-  built = build(source, small_chip, isa.max_words)
+  built = build(source, small_chip, isa.max_words).program
   var rng = random.new(seed)
   input = List.filled_by(20, _ => u8(rng.below(4)))
 
@@ -35,7 +35,7 @@ test "the image does what the firmware says" (seed: u64, has_recursion: Bool) {
 
 test "every path brings each access its variable's bank" (seed: u64, has_recursion: Bool) {
   source = firmware.parse(model.random_source(seed, has_recursion))
-  built = build(source, small_chip, isa.max_words)
+  built = build(source, small_chip, isa.max_words).program
   for address, banks in model.possible_banks(built.image.code) {
     if built.image.code[address].cell() is none { continue }
     variable = source.statements[built.origins[address]].variable else panic("it's an access")
@@ -44,7 +44,7 @@ test "every path brings each access its variable's bank" (seed: u64, has_recursi
 }
 
 test "some path brings each switch another bank" (seed: u64) {
-  built = build(firmware.parse(model.random_source(seed, false)), small_chip, isa.max_words)
+  built = build(firmware.parse(model.random_source(seed, false)), small_chip, isa.max_words).program
   for address, banks in model.possible_banks(built.image.code) {
     if built.image.code[address] is :select(bank) { expect banks.any(other => other != bank) }
   }
@@ -52,6 +52,6 @@ test "some path brings each switch another bank" (seed: u64) {
 
 test "switches count against program memory" {
   source = firmware.parse("var a[4]\nvar b\ninc a\ninc b\nhalt")
-  expect build(source, small_chip, 4).image.code.size == 4
+  expect build(source, small_chip, 4).program.image.code.size == 4
   expect build(source, small_chip, 3) fails TooLong { words: 4 }
 }

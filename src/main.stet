@@ -51,7 +51,7 @@ fn build_image(file: cli.File, options: BuildOptions) {
     fail Refused { message: "{file.path()}: {problem}" }
   }
 
-  io.save(options.out.path(), image.encode(built.image))
+  io.save(options.out.path(), image.encode(built.program.image))
 }
 
 fn explain(reason: packing.NoRoom, source: Firmware, chip: Chip) -> Text {

@@ -1,0 +1,27 @@
+// An image, together with where its words and variables came from.
+import ./firmware { Firmware }
+import ./image { Image }
+import ./layout { Place }
+
+pub data Program {
+  source: Firmware,
+  image: Image,
+  origins: List<Size>,  // For each word, the position of its statement.
+  places: List<Place>,  // For each variable.
+}
+
+// Whether the word at `address`, run with `bank` selected, reaches the very byte that its statement
+// names. That's true of any word that uses no memory.
+pub fn Program.accesses_rightly(self, address: Size, bank: Int) -> Bool {
+  instruction = @image.code.get(address) else return false
+  cell = instruction.cell() else return true
+  origin = @origins.get(address) else return false
+  statement = @source.statements.get(origin) else return false
+  named = statement.instruction.cell() else return false
+  variable = statement.variable else return false
+  place = @places.get(variable) else return false
+  bank == place.bank
+    and cell.offset == place.start + named.offset
+    and cell.offset < place.end
+    and cell.is_indexed == named.is_indexed
+}

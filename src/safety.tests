@@ -1,0 +1,42 @@
+import ./build
+import ./firmware
+import ./model { small_chip }
+
+fn built_from(source: Str) -> Program {
+  build.build(firmware.parse(source), small_chip, 1000).program
+}
+
+fn passes(built: Program) -> Bool { is_safe(built, find_evidence(built.image.code)) }
+
+test "taking out any switch, or changing its bank, is noticed" (seed: u64) {
+  built = built_from(model.random_source(seed, true))
+  expect passes(built)
+  for address, instruction in built.image.code {
+    :select(bank) = instruction else continue
+    for replacement in [Instruction.output, :select((bank + 1) % small_chip.banks)] {
+      var damaged = copy built
+      damaged.image.code[address] = replacement
+      expect not passes(damaged)
+    }
+  }
+}
+
+test "an access to the wrong byte of the right bank is noticed" {
+  var built = built_from("var a[2]\ninc a\nhalt")
+  expect passes(built)
+  built.image.code[0] = :update(:increment, isa.Cell { offset: 1 })
+  expect not passes(built)
+}
+
+test "evidence that leaves out what can happen is refused" {
+  built = built_from("var a[4]\nvar b\ninc a\ncall sub\ninc a\nhalt\nsub: inc b\nret")
+  var evidence = find_evidence(built.image.code)
+  expect is_safe(built, evidence)
+  if each(true, false) {
+    evidence[each(0..evidence.size)].selected = [false; max_banks]
+  } else {
+    evidence[each(5..evidence.size)].returned = [[false; max_banks]; max_banks]
+  }
+
+  expect not is_safe(built, evidence)
+}
