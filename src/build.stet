@@ -1,8 +1,8 @@
 // The whole pass, from parsed firmware to an image.
 import ./emit
-import ./firmware { Firmware }
+import ./firmware { Firmware, Statement }
 import ./image { Image }
-import ./isa { Chip }
+import ./isa { Bank, Chip }
 import ./layout
 import ./packing
 import ./placement
@@ -14,7 +14,14 @@ pub type WordCount = Int where 1 <= it <= isa.max_words
 
 pub data TooLong { words: Size }
 
-pub data Build { program: Program, evidence: List<Evidence> }
+pub data Cost { switches: Size, words: Size }
+
+pub data Build {
+  program: Program,
+  evidence: List<Evidence>,
+  naive: Cost,       // With a switch for every access.
+  unplanned: Cost?,  // With only the switches needed, if the variables fit in their declared order.
+}
 
 pub fn build(source: Firmware, chip: Chip, max_words: WordCount) -> Build
     fails packing.NoRoom | TooLong {
@@ -44,5 +51,16 @@ pub fn build(source: Firmware, chip: Chip, max_words: WordCount) -> Build
   program = Program { source, image, origins: assembly.origins, places }
   evidence = safety.find_evidence(assembly.code)
   if not safety.is_safe(program, evidence) { panic("an access may have the wrong bank selected") }
-  Build { program, evidence }
+
+  naive = cost_of(statements, switches.for_every_demand(statements.size, demands, banks))
+  unplanned = packing.in_declared_order(chip, sizes)
+    .map(declared => cost_of(statements, switches.where_needed(statements.size, demands, declared)))
+  Build { program, evidence, naive, unplanned }
+}
+
+fn cost_of(statements: [Statement], chosen: [Bank?]) -> Cost {
+  Cost {
+    switches: chosen.count(bank => bank is not none),
+    words: emit.count_words(statements, chosen),
+  }
 }

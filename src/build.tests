@@ -55,3 +55,15 @@ test "switches count against program memory" {
   expect build(source, small_chip, 4).program.image.code.size == 4
   expect build(source, small_chip, 3) fails TooLong { words: 4 }
 }
+
+test "the size that savings are counted from is a real build's" (seed: u64) {
+  source = firmware.parse(model.random_source(seed, true))
+  built = build(source, small_chip, isa.max_words)
+  banks = built.program.places.map(place => place.bank)
+  chosen = switches.for_every_demand(source.statements.size, switches.find_demands(source), banks)
+  code = emit.emit(source.statements, built.program.places, chosen).code
+
+  expect built.naive.words == code.size
+  expect built.naive.switches == source.statements.count(it => it.variable is not none)
+  expect built.naive.words >= built.program.image.code.size
+}

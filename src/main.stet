@@ -8,6 +8,7 @@ import ./image
 import ./isa { Chip }
 import ./machine
 import ./packing
+import ./report
 
 // Places firmware's variables in memory banks, and adds only the bank switches that it needs.
 type Command =
@@ -52,6 +53,7 @@ fn build_image(file: cli.File, options: BuildOptions) {
   }
 
   io.save(options.out.path(), image.encode(built.program.image))
+  io.write_stdout(report.summary(built))
 }
 
 fn explain(reason: packing.NoRoom, source: Firmware, chip: Chip) -> Text {

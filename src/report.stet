@@ -1,0 +1,39 @@
+// What a build prints.
+import unicode
+import ./build { Build, Cost }
+import ./program { Program }
+
+pub fn summary(built: Build) -> Text { "{bank_usage(built.program)}\n{savings(built)}" }
+
+fn bank_usage(program: Program) -> Text {
+  chip = program.image.chip
+  var rows = List<List<Text>>()
+  for bank in 0..chip.banks {
+    var names = List<Text>(), used = 0
+    for i, variable in program.source.variables {
+      if program.places[i].bank != bank { continue }
+      names.push(if variable.size > 1 { "{variable.name}[{variable.size}]" } else { variable.name })
+      used += variable.size
+    }
+
+    rows.push(["bank {bank}", "{used}/{chip.bank_size} bytes", names.join(" ")])
+  }
+
+  unicode.format_table(rows, [:left, :right, :left])
+}
+
+fn savings(built: Build) -> Text {
+  code = built.program.image.code
+  actual = Cost { switches: code.count(instruction => instruction is :select(_)), words: code.size }
+  var rows: List<List<Text>> = [["", "switches", "words"]]
+  rows.push(row("a switch for every access", built.naive))
+  if built.unplanned is some(cost) { rows.push(row("variables in declared order", cost)) }
+  rows.push(row("this build", actual))
+
+  saved = built.naive.words - actual.words
+  percent = 100.0 * F64(saved) / F64(built.naive.words)
+  unicode.format_table(rows, [:left, :right, :right])
+    + "\nsaved {saved} of {built.naive.words.with_noun("word", "words")} ({percent.to_fixed(1)}%)\n"
+}
+
+fn row(title: Str, cost: Cost) -> List<Text> { [title, "{cost.switches}", "{cost.words}"] }
