@@ -98,6 +98,28 @@ pub fn Instruction.cell(self) -> Cell? {
   }
 }
 
+pub fn Instruction.disassemble(self) -> Text {
+  match self {
+    :compute(operation, operand) => "{operation.mnemonic} {operand.disassemble()}"
+    :update(operation, cell) => "{operation.mnemonic} {Operand.memory(cell).disassemble()}"
+    :skip(condition, operand) => "{condition.mnemonic} {operand.disassemble()}"
+    :select(bank) => "bank {bank}"
+    :jump(target) => "jump {target.hex(3)}"
+    :call(target) => "call {target.hex(3)}"
+    :ret => "ret"
+    :input => "in"
+    :output => "out"
+    :halt => "halt"
+  }
+}
+
+fn Operand.disassemble(self) -> Text {
+  match self {
+    :literal(value) => "{value}"
+    :memory(cell) => if cell.is_indexed { "[{cell.offset}+x]" } else { "[{cell.offset}]" }
+  }
+}
+
 pub fn encode(instruction: Instruction) -> u16 {
   claim decode(result) == instruction
 

@@ -20,6 +20,7 @@ data BuildOptions {
   banks: isa.BankCount = 4,       // the chip's banks of data memory
   bank_size: isa.BankSize = 32,   // the bytes in each bank
   words: build.WordCount = 1024,  // the chip's words of program memory
+  listing: Bool,                  // also print each word of the code
 }
 
 data RunOptions {
@@ -53,6 +54,7 @@ fn build_image(file: cli.File, options: BuildOptions) {
   }
 
   io.save(options.out.path(), image.encode(built.program.image))
+  if options.listing { io.write_stdout("{report.listing(built.program)}\n") }
   io.write_stdout(report.summary(built))
 }
 

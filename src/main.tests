@@ -77,3 +77,11 @@ test "build says why it refuses, and leaves the old image" with scenarios {
     expect read_file("a.mite") == "halt"
   })
 }
+
+test "the listing comes before the summary, if it's asked for" with scenarios {
+  with_tool(() => {
+    summary = build_source("halt").stdout
+    expect summary.starts_with("bank 0")
+    expect build_source("halt", "--listing").stdout == "000  0000  halt  ; line 1\n\n{summary}"
+  })
+}

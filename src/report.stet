@@ -1,6 +1,7 @@
 // What a build prints.
 import unicode
 import ./build { Build, Cost }
+import ./isa
 import ./program { Program }
 
 pub fn summary(built: Build) -> Text { "{bank_usage(built.program)}\n{savings(built)}" }
@@ -37,3 +38,24 @@ fn savings(built: Build) -> Text {
 }
 
 fn row(title: Str, cost: Cost) -> List<Text> { [title, "{cost.switches}", "{cost.words}"] }
+
+// One line for each word, with its address and code in hex, and the line that it was made for.
+pub fn listing(program: Program) -> Text {
+  var rows = List<List<Text>>()
+  for address, instruction in program.image.code {
+    statement = program.source.statements[program.origins[address]]
+    var origin = "; line {statement.line}"
+    if instruction.cell() is not none and statement.variable is some(variable) {
+      origin.add(", {program.source.variables[variable].name}")
+    }
+
+    rows.push([
+      address.hex(3),
+      Int(isa.encode(instruction)).hex(4),
+      instruction.disassemble(),
+      origin,
+    ])
+  }
+
+  unicode.format_table(rows, [])
+}

@@ -39,3 +39,19 @@ test "firmware with no variables saves nothing" {
   expect text.starts_with("bank 0  0/1 bytes\nbank 1  0/1 bytes\n")
   expect text.ends_with("saved 0 of 1 word (0.0%)\n")
 }
+
+test "a listing shows the words that were added" {
+  source = "var a[2]\nvar b[2]\ntop: in\nskipz a[1]\nstore b[x]\nadd 10\ncall top\nhalt"
+  expect listing(built_from(source, 2).program) == """
+    000  0002  in           ; line 3
+    001  1000  bank 0       ; line 4
+    002  9701  skipnz [1]   ; line 4, a
+    003  2006  jump 006     ; line 4
+    004  1001  bank 1       ; line 5
+    005  e000  store [0+x]  ; line 5, b
+    006  420a  add 10       ; line 6
+    007  3000  call 000     ; line 7
+    008  0000  halt         ; line 8
+
+    """
+}
