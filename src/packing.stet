@@ -4,15 +4,20 @@ import ./isa { Bank, BankSize, Chip }
 pub type NoRoom = too_many_bytes | too_large(variable: Size) | no_arrangement | gave_up
 
 // Enough for about a second. Bin packing is NP-hard, so without a limit a build could hang.
-const max_search_steps = 200_000_000
+const max_search_steps = 1_000_000_000
 
 // Puts each variable in the first bank that has room, as a tool that doesn't plan ahead would.
 pub fn in_declared_order(chip: Chip, sizes: [BankSize]) -> List<Bank>? {
-  var room = List.filled(chip.banks, Int(chip.bank_size)), banks = List<Bank>()
-  for size in sizes {
-    bank = try room.find_where(free => free >= size)
-    room[bank] -= size
-    banks.push(bank)
+  banks = first_fit(chip, sizes, [])
+  if banks.size == sizes.size { banks } else { none }
+}
+
+// Extends the banks of the first few variables, and stops at a variable that has no room.
+fn first_fit(chip: Chip, sizes: [BankSize], take placed: List<Bank>) -> List<Bank> {
+  var room = List.filled(chip.banks, Int(chip.bank_size)), banks = placed
+  for i, size in sizes {
+    if i == banks.size { banks.push(room.find_where(free => free >= size) else break) }
+    room[banks[i]] -= size
   }
 
   banks
@@ -22,28 +27,40 @@ pub fn in_declared_order(chip: Chip, sizes: [BankSize]) -> List<Bank>? {
 pub fn pack(chip: Chip, sizes: [BankSize], max_steps: Size = max_search_steps) -> List<Bank>
     fails NoRoom {
   if sizes.find_where(size => size > chip.bank_size) is some(variable) { fail :too_large(variable) }
-  spare_bytes = chip.banks * chip.bank_size - sizes.sum(size => Int(size))
-  if spare_bytes < 0 { fail :too_many_bytes }
+  if spare_bytes_of(chip, sizes) < 0 { fail :too_many_bytes }
   if in_declared_order(chip, sizes) is some(banks) { return banks }
 
   order = List.filled_by(sizes.size, i => i).sorted_by(i => -sizes[i])
-  var search = Search {
-    chip,
-    sizes: order.map(i => sizes[i]),
-    banks: List.filled(sizes.size, none),
-    steps_left: max_steps,
-  }
-
-  if search.has_too_many_large_arrays() or not search.open_bank(0, spare_bytes) {
-    fail :no_arrangement
-  }
-
   var banks = List.filled(sizes.size, Bank(0))
-  for rank, variable in order {
-    banks[variable] = search.banks[rank] else panic("a search that succeeds places everything")
+  for rank, bank in pack_sorted(chip, order.map(i => sizes[i]), max_steps) {
+    banks[order[rank]] = bank
   }
 
   banks
+}
+
+// Small variables can be arranged in so many ways that they'd swamp the search. So it's only given
+// the largest few, and more of them each time that the rest don't fit in the gaps.
+fn pack_sorted(chip: Chip, sizes: [BankSize], max_steps: Size) -> List<Bank> fails NoRoom {
+  var banks = first_fit(chip, sizes, []), steps_left = Int(max_steps)
+  while banks.size < sizes.size {
+    largest = sizes[..banks.size + 1]
+    var search = Search { chip, sizes: largest, banks: List.filled(largest.size, none), steps_left }
+    if search.has_too_many_large_arrays()
+        or not search.open_bank(0, spare_bytes_of(chip, largest)) {
+      fail :no_arrangement
+    }
+
+    steps_left = search.steps_left
+    found = search.banks.map(bank => bank else panic("a search that succeeds places everything"))
+    banks = first_fit(chip, sizes, found)
+  }
+
+  banks
+}
+
+fn spare_bytes_of(chip: Chip, sizes: [BankSize]) -> Int {
+  chip.banks * chip.bank_size - sizes.sum(size => Int(size))
 }
 
 // A backtracking search that fills one bank at a time. Its lists have the largest variable first.

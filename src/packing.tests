@@ -50,3 +50,12 @@ test "each reason for having no room" {
   expect pack(chip, [7, 7, 7, 4]) fails :no_arrangement
   expect pack(chip, [7, 7, 7, 4], max_steps: 2) fails :gave_up
 }
+
+test "many small arrays don't swamp the search" {
+  largest = Chip { banks: 8, bank_size: 256 }
+  sizes: List<BankSize> = [
+    60, 14, 4, 1, 1, 90, 60, 18, 106, 8, 7, 1, 7, 12, 1, 110, 60, 75, 60, 65, 1, 71, 6, 2, 2, 1, 85,
+    79, 75, 68, 71, 12, 2, 2, 2, 75, 65, 13, 80, 106, 12, 65, 99, 72, 3, 68, 5, 72, 1, 11, 62,
+  ]
+  expect layout.lay_out(largest, sizes, pack(largest, sizes)) is not none
+}
