@@ -21,17 +21,19 @@ pub fn skips_before(statements: [Statement], at: Size) -> Size {
 
 pub data Mistake { line: Size, message: Text }
 
+const byte_order_mark = "\u{FEFF}"
+
 type Meaning = constant(u8) | variable(Size) | label(Size)
 
 // An instruction that's waiting for the names that are declared after it.
 data Pending { line: Size, words: List<Str> }
 
-type Parser { line: Size = 1, names: Map<Text, Meaning> = Map(), variables: List<Variable> = [] }
+type Parser { line: Size = 0, names: Map<Text, Meaning> = Map(), variables: List<Variable> = [] }
 
 pub fn parse(source: [u8]) -> Firmware fails Mistake {
   var parser = Parser {}, pending = List<Pending>()
-  for index, bytes in source.split('\n').list() {
-    parser.line = index + 1
+  for bytes in (source.strip_prefix(byte_order_mark) else source).split('\n') {
+    parser.line += 1
     words = split_words(bytes.utf8() else fail parser.mistake("this line isn't UTF-8"))
     rest = parser.declare_names(words, pending.size)
     if rest.is_empty() { continue }
