@@ -26,7 +26,19 @@ pub Damaged is Shown {
   }
 }
 
+// The bytes are this image, and nothing more.
+spec fn holds(bytes: [u8], image: Image) -> Bool {
+  bytes.size == header_size + 2 * image.code.size
+    and bytes.be16(4) == u16(image.chip.banks)
+    and bytes.be16(6) == u16(image.chip.bank_size)
+    and every address, instruction in image.code {
+      isa.decode(bytes.load_be16(header_size + 2 * address)) == instruction
+    }
+}
+
 pub fn encode(image: Image) -> List<u8> {
+  claim holds(result, image)
+
   var bytes = copy "MITE".bytes
   bytes.put_be16(u16(image.chip.banks))
   bytes.put_be16(u16(image.chip.bank_size))
@@ -36,6 +48,8 @@ pub fn encode(image: Image) -> List<u8> {
 }
 
 pub fn decode(bytes: [u8]) -> Image fails Damaged {
+  claim if succeeds { holds(bytes, result) }
+
   if bytes.size < header_size or not bytes.starts_with("MITE") { fail :not_an_image }
   banks = BankCount.of(bytes.load_be16(4)) else fail :unknown_chip
   bank_size = BankSize.of(bytes.load_be16(6)) else fail :unknown_chip
