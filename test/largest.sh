@@ -1,0 +1,42 @@
+#!/bin/sh
+# Builds and runs firmware that fills the largest chip's data and program memory.
+set -eu
+
+# 64 tasks of 32 variables, declared in a shuffled order. Each stores a byte of input in all of its
+# variables, and then prints the sum of 28 of them.
+awk 'BEGIN {
+  for (i = 0; i < 2048; i++) print "var v" (i * 1021) % 2048
+  for (task = 0; task < 64; task++) {
+    print "in"
+    for (i = 0; i < 32; i++) print "store v" task * 32 + i
+    print "load 0"
+    for (i = 0; i < 28; i++) print "add v" task * 32 + (i * 5 + task) % 32
+    print "out"
+  }
+  print "halt"
+}' > tasks.mite
+
+"$PROGRAM" build tasks.mite -o tasks.bin --banks 8 --bank-size 256 --words 4096 > report
+[ "$(grep -c ' 256/256 bytes ' report)" = 8 ]
+
+# Each task's variables can share a bank, so there's no call for more than a switch a task.
+set -- $(grep '^this build' report)
+[ "$3" -le 64 ]
+[ "$4" = $((64 * 63 + 1 + $3)) ]
+[ "$(wc -c < tasks.bin)" -eq $((10 + 2 * $4)) ]
+
+# 28 times 3 is 84, which is T.
+head -c 64 /dev/zero | tr '\0' '\3' | "$PROGRAM" run tasks.bin > out
+head -c 64 /dev/zero | tr '\0' T | cmp - out
+
+# The hardest case for the analysis: any of a thousand variables can come before any other.
+awk 'BEGIN {
+  for (i = 0; i < 1000; i++) print "var v" i
+  print "top: in"
+  for (i = 0; i < 1000; i++) print "skipeq " i % 256 "\njump after" i "\ninc v" i "\nafter" i ":"
+  print "load v999\nout\njump top"
+}' > branches.mite
+
+"$PROGRAM" build branches.mite -o branches.bin --banks 8 --bank-size 256 --words 4096 > report
+printf '\347\0\347' | "$PROGRAM" run branches.bin > out
+printf '\1\1\2' | cmp - out
