@@ -16,3 +16,20 @@
 4. The bytes that come out do what my firmware says.
 5. There's no switch where the right bank is already certain to be selected.
 6. The count of words saved is true.
+
+## Other rules
+- "Certain" means on every path, where any skip may go either way and a `ret` goes back to its own
+  call. The values of variables aren't tracked.
+- A switch goes just before its access, or before the skips that guard it if they use no memory.
+  It isn't moved any further, such as out of a loop or into a caller.
+- Code that no path reaches is kept and gets no switches, and those count as saved.
+- Firmware has to end with a `jump`, `ret` or `halt` that can't be skipped, and can't use `bank`.
+- Variables, constants and labels share one set of names, and `x` isn't one. A constant has to be
+  declared before a `const` or `var` line that uses it. Otherwise the order is free.
+- An array's bare name means its first byte. A fixed index past its end is refused. An index in X
+  can reach the variables after the array, and past the end of the bank it stops the run.
+- The same firmware and chip always give the same image, and it's never longer than with the
+  variables in their declared order. The report leaves that row out if that order doesn't fit.
+- If large arrays fill nearly every byte, the search for a fit may give up after a second or two. It
+  says so, and never claims that there's no fit unless there's none.
+- A build that's refused leaves an existing image alone, and the image can't replace the firmware.
