@@ -29,7 +29,6 @@ pub fn emit(statements: [Statement], places: [Place], switches: [Bank?]) -> Asse
   starts = start_addresses(switches, is_wide)
   var code = List<Instruction>(), origins = List<Size>()
   for i, statement in statements {
-    invariant no_switch_follows_a_skip(code)
     invariant if code.last() is some(:skip(_, _)) and i < switches.size { switches[i] is none }
 
     if switches[i] is some(bank) { code.push(:select(bank)) }

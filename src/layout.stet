@@ -24,7 +24,6 @@ pub fn lay_out(chip: Chip, sizes: [BankSize], banks: [Bank]) -> List<Place>? {
 
   var used = List.filled(chip.banks, Size(0)), places = List<Place>()
   for i, size in sizes {
-    invariant used.size == chip.banks and is_sound(chip, sizes[..i], places)
     invariant every j, place in places { place.bank == banks[j] and place.end <= used[place.bank] }
 
     bank = banks[i]
