@@ -51,3 +51,13 @@ test "on small firmware, no placement is better" {
   source = firmware.parse(model.random_source(u64(each(0..40)), true))
   expect sizes_before_and_after(source, small_chip).1 == fewest_words(source, small_chip)
 }
+
+// These only fit as a, d and a two-byte array in one bank, and the rest in the other.
+test "arrays that only fit apart from those they're used with are still placed" {
+  arrays = "var a[5]\nvar b[4]\nvar c[4]\nvar d[3]\nvar e[2]\nvar f[2]\n"
+  source = firmware.parse("{arrays}inc a\ninc b\ninc a\ninc b\ninc c\ninc d\ninc e\ninc f\nhalt")
+  chip = Chip { banks: 2, bank_size: 10 }
+  var rng = random.new(0)
+  expect Affinity.new(source, chip, switches.find_demands(source)).grow_banks(edit rng) is none
+  expect sizes_before_and_after(source, chip).1 == fewest_words(source, chip)
+}
