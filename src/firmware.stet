@@ -10,7 +10,10 @@ pub data Statement { instruction: Instruction, variable: Size? = none, line: Siz
   where instruction is not :select(_), (variable is none) == (instruction.cell() is none)
 
 // Control can't leave the statements, whether by a jump or by running off the end.
-pub data Firmware { variables: List<Variable>, statements: List<Statement> }
+pub type Firmware {
+  pub readonly variables: List<Variable>,
+  pub readonly statements: List<Statement>,
+}
 
 // Returns how many skips come in an unbroken run just before the statement `at`.
 pub fn skips_before(statements: [Statement], at: Size) -> Size {
