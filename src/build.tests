@@ -1,8 +1,9 @@
 import random
+import ./interpreter
 import ./machine
 import ./model { small_chip }
 
-fn run(image: Image, input: [u8], max_steps: Size) -> (List<u8>, Bool) {
+fn run(image: Image, input: [u8], max_steps: Size) -> (List<u8>, machine.Ending) {
   var output = List<u8>(), used = 0
   ending = machine.run(
     image,
@@ -14,23 +15,37 @@ fn run(image: Image, input: [u8], max_steps: Size) -> (List<u8>, Bool) {
     byte => output.push(byte),
   )
 
-  (output, ending is not :out_of_steps)
+  (output, ending)
+}
+
+// A statement takes from one to three of the machine's steps.
+fn expect_same_run(text: Str, image: Image, input: [u8], max_steps: Size) {
+  expected = interpreter.run(text, input, max_steps)
+  (output, ending) = run(image, input, 3 * max_steps)
+  match expected.ending {
+    :halted => expect ending == :halted
+    :out_of_input => expect ending == :out_of_input
+    :stack_overflow => expect ending is :faulted(_, :stack_overflow)
+    :stack_underflow => expect ending is :faulted(_, :stack_underflow)
+    :out_of_steps => {
+      (early_output, early_ending) = run(image, input, max_steps)
+      expect early_ending == :out_of_steps and expected.output.starts_with(early_output)
+    }
+    :outside_array => {}
+  }
+
+  if expected.ending is :out_of_steps | :outside_array {
+    expect output.starts_with(expected.output)
+  } else {
+    expect output == expected.output
+  }
 }
 
 test "the image does what the firmware says" (seed: u64, has_recursion: Bool) {
-  source = firmware.parse(model.random_source(seed, has_recursion))
-  built = build(source, small_chip, isa.max_words).program
+  text = model.random_source(seed, has_recursion)
+  built = build(firmware.parse(text), small_chip, isa.max_words).program
   var rng = random.new(seed)
-  input = List.filled_by(20, _ => u8(rng.below(4)))
-
-  // A statement takes from one to three of the machine's steps.
-  (expected, has_ended) = model.interpret(source, input, 500)
-  if has_ended {
-    expect run(built.image, input, 1500) == (expected, true)
-  } else {
-    expect run(built.image, input, 1500).0.starts_with(expected)
-    expect expected.starts_with(run(built.image, input, 500).0)
-  }
+  expect_same_run(text, built.image, List.filled_by(20, _ => u8(rng.below(4))), 500)
 }
 
 test "every path brings each access its variable's bank" (seed: u64, has_recursion: Bool) {

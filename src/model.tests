@@ -1,6 +1,5 @@
 // Random firmware, and plain models that say what should become of it.
 import random
-import ./firmware { Firmware }
 import ./isa { Chip, Instruction }
 
 // Whatever `random_source` declares fits in this chip, but never in one bank.
@@ -50,47 +49,6 @@ fn random_line(edit rng: random.Rng, routine: Int, length: Int, has_recursion: B
     17..=19 if other < routine_count => "call r{other}_0"
     else => "out"
   }
-}
-
-// Runs firmware as it's written, with no banks. Returns its output, and whether it came to an end.
-pub fn interpret(source: Firmware, input: [u8], max_steps: Int) -> (List<u8>, Bool) {
-  var memory = source.variables.map(variable => List.filled(variable.size, u8(0)))
-  var a = u8(0), x = 0, at = 0, used = 0, stack = List<Int>(), output = List<u8>()
-  for _ in 0..max_steps {
-    statement = source.statements[at]
-    at += 1
-    variable = statement.variable else 0
-    element = match statement.instruction.cell() {
-      some(cell) => if cell.is_indexed { x } else { Int(cell.offset) }
-      none => 0
-    }
-
-    match statement.instruction {
-      :compute(:index, :literal(value)) => x = value
-      :compute(:load, :memory(_)) => a = memory[variable][element]
-      :compute(:add, :memory(_)) => a = a +% memory[variable][element]
-      :update(:store, _) => memory[variable][element] = a
-      :update(:increment, _) => memory[variable][element] = memory[variable][element] +% 1
-      :update(:decrement, _) => memory[variable][element] = memory[variable][element] -% 1
-      :skip(condition, :literal(value)) => at += Int(condition.passes(a, value))
-      :skip(condition, :memory(_)) => at += Int(condition.passes(a, memory[variable][element]))
-      :jump(target) => at = target
-      :call(target) => {
-        if stack.size == 8 { return (output, true) }
-        stack.push(at)
-        at = target
-      }
-      :ret => at = stack.pop() else return (output, true)
-      :input => {
-        a = input.get(used) else return (output, true)
-        used += 1
-      }
-      :output => output.push(a)
-      else => panic("random_source doesn't write this instruction")
-    }
-  }
-
-  (output, false)
 }
 
 // Follows every path, with its whole stack, and returns the banks that can be selected at each
