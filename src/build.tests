@@ -2,6 +2,7 @@ import random
 import ./interpreter
 import ./machine
 import ./model { small_chip }
+import ./samples { Sample }
 
 fn run(image: Image, input: [u8], max_steps: Size) -> (List<u8>, machine.Ending) {
   var output = List<u8>(), used = 0
@@ -19,7 +20,7 @@ fn run(image: Image, input: [u8], max_steps: Size) -> (List<u8>, machine.Ending)
 }
 
 // A statement takes from one to three of the machine's steps.
-fn expect_same_run(text: Str, image: Image, input: [u8], max_steps: Size) {
+fn expect_same_run(text: Text, image: Image, input: [u8], max_steps: Size) {
   expected = interpreter.run(text, input, max_steps)
   (output, ending) = run(image, input, 3 * max_steps)
   match expected.ending {
@@ -46,6 +47,62 @@ test "the image does what the firmware says" (seed: u64, has_recursion: Bool) {
   built = build(firmware.parse(text), small_chip, isa.max_words).program
   var rng = random.new(seed)
   expect_same_run(text, built.image, List.filled_by(20, _ => u8(rng.below(4))), 500)
+}
+
+fn built_from(sample: Sample) -> Build {
+  build(firmware.parse(sample.text), sample.chip, isa.max_words)
+}
+
+test "the image does what the firmware says, on any chip" (seed: u64) {
+  sample = samples.short(seed)
+  expect_same_run(sample.text, built_from(sample).program.image, sample.input, 1000)
+}
+
+test "so does an image that needs every bit of an address" {
+  set_time_limit(120s)
+  sample = samples.long(u64(each(0..8)))
+  image = built_from(sample).program.image
+  expect image.code.size > isa.max_words / 2
+  expect_same_run(sample.text, image, sample.input, 20_000)
+}
+
+// If the samples stopped early, the two tests above would pass and show little.
+test "the samples run every instruction, with every kind of operand" {
+  var seen = Set<(Text, Text)>(), endings = Set<interpreter.Ending>()
+  for seed in 0..100 {
+    sample = samples.short(u64(seed))
+    lines = interpreter.Interpreter.new(sample.text).lines
+    found = interpreter.run(sample.text, sample.input, 1000)
+    endings.add(found.ending)
+    for at in found.executed { seen.add((lines[at].mnemonic, kind_of(lines[at].operand))) }
+  }
+
+  for kind in ["number", "direct", "indexed"] {
+    for mnemonic in samples.computes + samples.skips + ["index"] {
+      expect seen.has((mnemonic, kind))
+    }
+  }
+
+  for mnemonic in samples.updates {
+    expect seen.has((mnemonic, "direct")) and seen.has((mnemonic, "indexed"))
+  }
+
+  expect endings.has(:halted) and endings.has(:out_of_input) and endings.has(:stack_overflow)
+}
+
+fn kind_of(operand: Str) -> Text {
+  if operand.ends_with("[x]") {
+    "indexed"
+  } else if operand.starts_with("v") {
+    "direct"
+  } else {
+    "number"
+  }
+}
+
+test "the long samples run most of their instructions" {
+  sample = samples.long(u64(each(0..8)))
+  expect interpreter.run(sample.text, sample.input, 20_000).executed.size > 1500
 }
 
 test "every path brings each access its variable's bank" (seed: u64, has_recursion: Bool) {

@@ -27,7 +27,7 @@ pub type Interpreter {
 }
 
 // This takes variables, labels and instructions, with numbers in decimal.
-pub fn Interpreter.new(text: Str) -> Interpreter {
+pub fn Interpreter.new(text: Text) -> Interpreter {
   var interpreter = Interpreter {}
   for line in text.lines() {
     var words = line.words().list()
@@ -55,7 +55,7 @@ fn split_subscript(word: Str, otherwise: Str) -> (Text, Text) {
 
 fn number(word: Str) -> Int { word.to_int() else panic("it's a number") }
 
-pub fn run(text: Str, input: [u8], max_steps: Size) -> Run {
+pub fn run(text: Text, input: [u8], max_steps: Size) -> Run {
   var interpreter = Interpreter.new(text), found = Run {}
   var at = 0, used = 0, stack = List<Int>()
   for _ in 0..max_steps {

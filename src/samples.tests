@@ -1,0 +1,120 @@
+// Random firmware, short or long, for any chip, with every instruction. It's orderly enough that
+// most of it runs. model.tests has small, tangled firmware.
+import random
+import ./isa { Chip }
+
+pub data Sample { text: Text, chip: Chip, input: List<u8> }
+
+pub const computes: List<Text> = ["load", "add", "sub", "and", "or", "xor", "shl", "shr"]
+pub const updates: List<Text> = ["store", "inc", "dec"]
+
+pub const skips: List<Text> = [
+  "skipeq", "skipne", "skiplt", "skipge", "skipany", "skipnone", "skipz", "skipnz",
+]
+
+// A routine has `length` steps, and a step is usually one instruction. `wildness` is the chance of
+// one that may end the run or trap it.
+data Shape { routines: Size, length: Size, wildness: F64 }
+
+// `sizes` is for the variables v0, v1 and so on.
+type Writer { rng: random.Rng, sizes: List<Size>, shape: Shape }
+
+pub fn short(seed: u64) -> Sample {
+  write(seed, Shape { routines: 4, length: 20, wildness: 0.02 })
+}
+
+pub fn long(seed: u64) -> Sample {
+  write(seed, Shape { routines: 40, length: 45, wildness: 0.0 })
+}
+
+// The main loop calls each routine in turn.
+fn write(seed: u64, shape: Shape) -> Sample {
+  Shape { routines, length, .. } = shape
+  var rng = random.new(seed)
+  bank_size = [rng.between(1, 8), rng.between(1, 256), 256][rng.below(3)]
+  chip = Chip { banks: rng.between(2, 8), bank_size }
+  sizes = random_sizes(edit rng, chip)
+  input = rng.bytes(routines * length / 2)
+
+  var writer = Writer { rng, sizes, shape }, text = ""
+  for i, size in sizes { text.add("var v{i}[{size}]\n") }
+  text.add("top: in\n")
+  for routine in 0..routines { text.add("call r{routine}_0\n") }
+  text.add("jump top\n")
+  for routine in 0..routines {
+    for step in 0..length {
+      text.add("r{routine}_{step}: {writer.step(routine, step)}\n")
+    }
+
+    text.add("r{routine}_{length}: out\nret\n")
+  }
+
+  Sample { text, chip, input }
+}
+
+// Cuts up to three variables from each bank, so they're sure to fit.
+fn random_sizes(edit rng: random.Rng, chip: Chip) -> List<Size> {
+  var sizes = List<Size>()
+  for _ in 0..chip.banks {
+    var room = Int(chip.bank_size)
+    for _ in 0..rng.between(1, 3) {
+      if room == 0 { break }
+      size = [1, rng.between(1, room), room][rng.below(3)]
+      sizes.push(size)
+      room -= size
+    }
+  }
+
+  rng.shuffle(edit sizes)
+  sizes
+}
+
+// Between steps X is usually 0 or 1, which is inside any array of two bytes or more. A step of
+// several lines begins with `out`, so that a skip before it does no harm.
+fn Writer.step(edit self, routine: Size, step: Size) -> Text {
+  if @rng.chance(@shape.wildness) { return @wild_step() }
+  if @rng.below(2 * @shape.length) == 0 and routine + 1 < @shape.routines {
+    return "call r{@rng.between(routine + 1, @shape.routines - 1)}_0"
+  }
+
+  variable = @rng.below(@sizes.size)
+  element = @rng.below(@sizes[variable])
+  match @rng.below(32) {
+    0..=7 => "{@one_of(computes)} {@operand()}"
+    8..=12 => "{@one_of(updates)} {@cell()}"
+    13..=19 => "{@one_of(skips)} {@operand()}"
+    20 | 21 => "in"
+    22 => "index {@rng.below(2)}"
+    23 => "out\nand 1\nstore v{variable}[{element}]\nindex v{variable}[{element}]"
+    24 => "out\nindex {element}\n{@one_of(computes + updates)} v{variable}[x]\nindex 0"
+    25 => "jump r{routine}_{min(step + @rng.between(1, 4), @shape.length)}"
+    26 => "out\nin\nskipge 64\njump r{routine}_{@rng.between(max(step - 4, 0), step)}"
+    else => "out"
+  }
+}
+
+fn Writer.wild_step(edit self) -> Text {
+  anywhere = "r{@rng.below(@shape.routines)}_{@rng.between(0, @shape.length)}"
+  @one_of(["halt", "ret", "jump {anywhere}", "call {anywhere}", "index {@cell()}"])
+}
+
+fn Writer.operand(edit self) -> Text {
+  match @rng.below(4) {
+    0 => "{@rng.below(10)}"
+    1 => "{@rng.below(256)}"
+    else => @cell()
+  }
+}
+
+// An array's ends are favored, so that what's stored is often read again.
+fn Writer.cell(edit self) -> Text {
+  variable = @rng.below(@sizes.size)
+  size = @sizes[variable]
+  match @rng.below(3) {
+    0 if size > 1 => "v{variable}[x]"
+    1 => "v{variable}[{size - 1}]"
+    else => "v{variable}"
+  }
+}
+
+fn Writer.one_of(edit self, choices: [Text]) -> Text { choices[@rng.below(choices.size)] }
