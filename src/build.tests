@@ -122,6 +122,33 @@ test "some path brings each switch another bank" (seed: u64) {
   }
 }
 
+test "the two ways of following paths agree where there's no recursion" (seed: u64) {
+  built = build(firmware.parse(model.random_source(seed, false)), small_chip, isa.max_words).program
+  expect model.possible_banks_at_any_depth(built.image.code)
+    == model.possible_banks(built.image.code)
+}
+
+fn expect_just_the_needed_switches(built: Program) {
+  for address, banks in model.possible_banks_at_any_depth(built.image.code) {
+    instruction = built.image.code[address]
+    if instruction is :select(bank) { expect banks.any(other => other != bank) }
+    if instruction.cell() is none { continue }
+    variable = built.source.statements[built.origins[address]].variable else panic("it's an access")
+    expect banks.all(bank => bank == built.places[variable].bank)
+  }
+}
+
+test "no switch is missing or needless, with recursion or on any chip" (seed: u64) {
+  tangled = firmware.parse(model.random_source(seed, true))
+  expect_just_the_needed_switches(build(tangled, small_chip, isa.max_words).program)
+  expect_just_the_needed_switches(built_from(samples.short(seed)).program)
+}
+
+test "nor in long firmware" {
+  set_time_limit(120s)
+  expect_just_the_needed_switches(built_from(samples.long(u64(each(8..12)))).program)
+}
+
 test "switches count against program memory" {
   source = firmware.parse("var a[4]\nvar b\ninc a\ninc b\nhalt")
   expect build(source, small_chip, 4).program.image.code.size == 4

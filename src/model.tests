@@ -73,3 +73,38 @@ pub fn possible_banks(code: [Instruction]) -> List<Set<Int>> {
 
   banks
 }
+
+// A routine's address, and the bank that it was called with.
+type Entry = (Int, Int)
+
+// Gives the same as `possible_banks`, but with no limit on how deep calls nest. In place of a stack
+// it keeps the latest entry, and pairs each call of an entry with each of its returns.
+pub fn possible_banks_at_any_depth(code: [Instruction]) -> List<Set<Int>> {
+  var banks = List.filled(code.size, Set<Int>()), seen = Set<(Entry, Int, Int)>()
+  var calls = Map<Entry, List<(Entry, Int)>>(), returns = Map<Entry, List<Int>>()
+  var pending: List<(Entry, Int, Int)> = [((0, 0), 0, 0)]
+  while pending.pop() is some(state) {
+    (entry, at, bank) = state
+    if not seen.add(state) { continue }
+    banks[at].add(bank)
+    match code[at] {
+      :select(other) => pending.push((entry, at + 1, other))
+      :skip(_, _) => pending.extend([(entry, at + 1, bank), (entry, at + 2, bank)])
+      :jump(target) => pending.push((entry, target, bank))
+      :call(target) => {
+        callee: Entry = (target, bank)
+        pending.push((callee, target, bank))
+        calls.get_or_insert(callee, []).push((entry, at + 1))
+        for after in returns.get_or_insert(callee, []) { pending.push((entry, at + 1, after)) }
+      }
+      :ret => {
+        returns.get_or_insert(entry, []).push(bank)
+        for (caller, back) in calls.get_or_insert(entry, []) { pending.push((caller, back, bank)) }
+      }
+      :halt => {}
+      else => pending.push((entry, at + 1, bank))
+    }
+  }
+
+  banks
+}
