@@ -9,10 +9,31 @@ pub data Variable { name: Text, size: BankSize }
 pub data Statement { instruction: Instruction, variable: Size? = none, line: Size }
   where instruction is not :select(_), (variable is none) == (instruction.cell() is none)
 
-// Control can't leave the statements, whether by a jump or by running off the end.
 pub type Firmware {
   pub readonly variables: List<Variable>,
   pub readonly statements: List<Statement>,
+}
+  claim keeps_control(@statements)
+  claim every statement in @statements { statement.is_inside(@variables) }
+
+// Control can't leave the statements, whether by a jump or by running off the end.
+pub spec fn keeps_control(statements: [Statement]) -> Bool {
+  statements.size > 0 and every at, statement in statements {
+    match statement.instruction {
+      :ret | :halt => true
+      :jump(target) => target < statements.size
+      :call(target) => target < statements.size and at + 1 < statements.size
+      :skip(_, _) => at + 2 < statements.size
+      :compute(_, _) | :update(_, _) | :select(_) | :input | :output => at + 1 < statements.size
+    }
+  }
+}
+
+// If the statement uses memory, its offset is inside one of the variables.
+pub spec fn Statement.is_inside(self, variables: [Variable]) -> Bool {
+  if @variable is some(variable) and @instruction.cell() is some(cell) {
+    variable < variables.size and cell.offset < variables[variable].size
+  }
 }
 
 // Returns how many skips come in an unbroken run just before the statement `at`.
@@ -32,6 +53,9 @@ type Meaning = constant(u8) | variable(Size) | label(Size)
 data Pending { line: Size, words: List<Str> }
 
 type Parser { line: Size = 0, names: Map<Text, Meaning> = Map(), variables: List<Variable> = [] }
+  claim every _, meaning in @names {
+    if meaning is :variable(it) { it < @variables.size }
+  }
 
 pub fn parse(source: [u8]) -> Firmware fails Mistake {
   var parser = Parser {}, pending = List<Pending>()
@@ -48,7 +72,13 @@ pub fn parse(source: [u8]) -> Firmware fails Mistake {
   }
 
   var statements = List<Statement>()
-  for each_pending in pending {
+  for at, each_pending in pending {
+    invariant statements.size == at
+    invariant every statement in statements { statement.is_inside(parser.variables) }
+    invariant every statement in statements {
+      if statement.instruction is :jump(target) | :call(target) { target < pending.size }
+    }
+
     parser.line = each_pending.line
     statements.push(parser.statement(each_pending.words, pending.size))
   }
@@ -93,8 +123,8 @@ fn Parser.declare_names(edit self, words: [Str], position: Size) -> [Str] fails 
       (name, subscript) = @split_subscript(word)
       size = if subscript is some(text) { @number(text) } else { 1 }
       checked_size = BankSize.of(size) else fail @mistake("an array has 1 to 256 bytes")
-      @declare(name, :variable(@variables.size))
       @variables.push(Variable { name, size: checked_size })
+      @declare(name, :variable(@variables.size - 1))
     }
     ["var", ..] => fail @mistake("expected var NAME or var NAME[SIZE]")
     [first, ..] if first.strip_suffix(":") is some(name) => {
@@ -108,6 +138,8 @@ fn Parser.declare_names(edit self, words: [Str], position: Size) -> [Str] fails 
 }
 
 fn Parser.declare(edit self, name: Str, meaning: Meaning) fails Mistake {
+  proved require if meaning is :variable(it) { it < @variables.size }
+
   if not is_name(name) { fail @mistake("`{name}` can't be a name") }
   if @names.has(name) { fail @mistake("`{name}` is already declared") }
   @names[name] = meaning
@@ -122,6 +154,11 @@ fn is_name(word: Str) -> Bool {
 }
 
 fn Parser.statement(self, words: [Str], statement_count: Size) -> Statement fails Mistake {
+  claim if succeeds { result.is_inside(@variables) }
+  claim if succeeds and result.instruction is :jump(target) | :call(target) {
+    target < statement_count
+  }
+
   instruction: Instruction = match words {
     ["in"] => :input
     ["out"] => :output
@@ -156,7 +193,7 @@ fn Parser.statement_with_operand(self, mnemonic: Str, word: Str) -> Statement fa
 
 fn Parser.target(self, name: Str, statement_count: Size) -> Address fails Mistake {
   some(:label(position)) = @names.get(name) else fail @mistake("`{name}` isn't a label")
-  if position == statement_count { fail @mistake("no instruction follows `{name}`") }
+  if position >= statement_count { fail @mistake("no instruction follows `{name}`") }
   position
 }
 
