@@ -26,6 +26,8 @@ pub data Build {
 pub fn build(source: Firmware, chip: Chip, max_words: WordCount) -> Build
     fails packing.NoRoom | TooLong {
   claim if succeeds { safety.is_safe(result.program, result.evidence) }
+  claim if succeeds { result.program.is_faithful() }
+  claim if succeeds { result.program.image.code.size <= max_words }
   claim if succeeds { emit.no_switch_follows_a_skip(result.program.image.code) }
   claim if succeeds {
     layout.is_sound(chip, source.variables.map(variable => variable.size), result.program.places)
@@ -48,7 +50,7 @@ pub fn build(source: Firmware, chip: Chip, max_words: WordCount) -> Build
 
   assembly = emit.emit(statements, places, chosen)
   image = Image { chip, code: assembly.code }
-  program = Program { source, image, origins: assembly.origins, places }
+  program = Program { source, image, origins: assembly.origins, starts: assembly.starts, places }
   evidence = safety.find_evidence(assembly.code)
   if not safety.is_safe(program, evidence) { panic("an access may have the wrong bank selected") }
 

@@ -10,9 +10,13 @@
 import ./firmware { Statement }
 import ./isa { Address, Bank, Cell, Instruction, Operand }
 import ./layout { Place }
+import ./translation
 
-// `origins` has, for each word, the position of the statement that it was made for.
-pub data Assembly { code: List<Instruction>, origins: List<Size> }
+pub data Assembly {
+  code: List<Instruction>,
+  origins: List<Size>,  // For each word, the position of the statement that it was made for.
+  starts: List<Size>,   // For each statement, its first address, and then the end.
+}
 
 pub spec fn no_switch_follows_a_skip(code: [Instruction]) -> Bool {
   every address in 1..code.size {
@@ -23,13 +27,28 @@ pub spec fn no_switch_follows_a_skip(code: [Instruction]) -> Bool {
 // `switches` has, for each statement, the bank to select just before it, if any.
 pub fn emit(statements: [Statement], places: [Place], switches: [Bank?]) -> Assembly {
   require switches.size == statements.size
+  proved require firmware.keeps_control(statements)
   claim no_switch_follows_a_skip(result.code)
+  claim translation.is_faithful(statements, places, result.code, result.starts)
+  claim result.code.size == count_words(statements, switches)
+  claim translation.origins_agree(result.origins, result.starts)
+  claim every word in result.code {
+    if word is :select(bank) { switches.has(bank) }
+  }
 
   is_wide = find_wide_skips(statements, switches)
   starts = start_addresses(switches, is_wide)
   var code = List<Instruction>(), origins = List<Size>()
   for i, statement in statements {
     invariant if code.last() is some(:skip(_, _)) and i < switches.size { switches[i] is none }
+    invariant code.size == starts[i] and origins.size == code.size
+    invariant every j in 0..i {
+      translation.has_its_words(statements[j], j, places, code, starts)
+    }
+
+    invariant every j in 0..i {
+      every address in starts[j]..starts[j + 1] { origins[address] == j }
+    }
 
     if switches[i] is some(bank) { code.push(:select(bank)) }
     instruction = relocate(statement, places, starts)
@@ -43,7 +62,7 @@ pub fn emit(statements: [Statement], places: [Place], switches: [Bank?]) -> Asse
     origins.grow_to(code.size, i)
   }
 
-  Assembly { code, origins }
+  Assembly { code, origins, starts }
 }
 
 // Returns how many words `emit` would make, even if that's too many for it to address.
@@ -55,8 +74,11 @@ pub fn count_words(statements: [Statement], switches: [Bank?]) -> Size {
 fn find_wide_skips(statements: [Statement], switches: [Bank?]) -> List<Bool> {
   require switches.size == statements.size
   claim result.size == statements.size
-  claim every i in 1..statements.size {
-    if statements[i - 1].instruction is :skip(_, _) and switches[i] is not none { result[i - 1] }
+  claim every i in 0..statements.size {
+    result[i]
+      == (statements[i].instruction is :skip(_, _)
+        and i + 1 < statements.size
+        and (switches[i + 1] is not none or result[i + 1]))
   }
 
   var is_wide = List.filled(statements.size, false)
@@ -70,6 +92,11 @@ fn find_wide_skips(statements: [Statement], switches: [Bank?]) -> List<Bool> {
 
 // Returns each statement's first address, which is its switch's if it has one, and then the end.
 fn start_addresses(switches: [Bank?], is_wide: [Bool]) -> List<Size> {
+  claim result.size == switches.size + 1 and result[0] == 0
+  claim every i in 0..switches.size {
+    result[i + 1] == result[i] + 1 + Int(switches[i] is not none) + Int(is_wide[i])
+  }
+
   var starts: List<Size> = [0]
   for i, switch in switches {
     starts.push(starts[i] + 1 + Int(switch is not none) + Int(is_wide[i]))
@@ -79,6 +106,8 @@ fn start_addresses(switches: [Bank?], is_wide: [Bool]) -> List<Size> {
 }
 
 fn relocate(statement: Statement, places: [Place], starts: [Size]) -> Instruction {
+  claim translation.does_the_same(result, statement, places, starts)
+
   match statement.instruction {
     :compute(operation, :memory(cell)) =>
       :compute(operation, :memory(place_cell(cell, statement, places)))

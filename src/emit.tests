@@ -20,6 +20,7 @@ test "offsets are moved to their variable, and a jump lands on its target's swit
       :jump(2),
     ],
     origins: [0, 0, 1, 1, 2, 3],
+    starts: [0, 2, 4, 5, 6],
   }
 }
 

@@ -61,11 +61,19 @@ fn Demand.is_already_met(self, banks: [Bank]) -> Bool {
 
 // Returns, for each statement, the bank to select just before it, unless that's certain already.
 pub fn where_needed(statement_count: Size, demands: [Demand], banks: [Bank]) -> List<Bank?> {
+  claim every switch in result {
+    if switch is some(bank) { banks.has(bank) }
+  }
+
   for_every_demand(statement_count, demands.filter(it => not it.is_already_met(banks)), banks)
 }
 
 // Returns, for each statement, the bank that it demands.
 pub fn for_every_demand(statement_count: Size, demands: [Demand], banks: [Bank]) -> List<Bank?> {
+  claim every switch in result {
+    if switch is some(bank) { banks.has(bank) }
+  }
+
   var switches: List<Bank?> = List.filled(statement_count, none)
   for demand in demands { switches[demand.at] = banks[demand.variable] }
   switches
