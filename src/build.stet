@@ -8,6 +8,7 @@ import ./packing
 import ./placement
 import ./program { Program }
 import ./safety { Evidence }
+import ./simulation
 import ./switches
 
 pub type WordCount = Int where 1 <= it <= isa.max_words
@@ -25,17 +26,20 @@ pub data Build {
 
 pub fn build(source: Firmware, chip: Chip, max_words: WordCount) -> Build
     fails packing.NoRoom | TooLong {
+  claim if succeeds {
+    result.program.source == source and result.program.image.chip == chip
+  }
+
   claim if succeeds { safety.is_safe(result.program, result.evidence) }
-  claim if succeeds { result.program.is_faithful() }
-  claim if succeeds { result.program.image.code.size <= max_words }
   claim if succeeds { emit.no_switch_follows_a_skip(result.program.image.code) }
   claim if succeeds {
     layout.is_sound(chip, source.variables.map(variable => variable.size), result.program.places)
   }
 
-  claim if succeeds {
-    result.program.source == source and result.program.image.chip == chip
-  }
+  claim if succeeds { result.program.image.code.size <= max_words }
+
+  // That's all that `simulation.image_does_what_firmware_says` asks for.
+  claim if succeeds { simulation.is_correct(result.program, result.evidence) }
 
   statements = source.statements
   sizes = source.variables.map(variable => variable.size)

@@ -1,6 +1,7 @@
 // An emulator of the Mite.
 import ./image { Image }
 import ./isa { Bank, Cell, Chip, Compute, Instruction, Operand }
+import ./meaning
 
 pub const stack_depth = 8
 
@@ -8,11 +9,12 @@ pub type Machine {
   pub readonly pc: Size = 0,
   pub readonly bank: Bank = 0,
   pub readonly stack: List<Size> = [],  // Return addresses, with the latest last.
-  a: u8 = 0,
-  x: u8 = 0,
-  chip: Chip,
-  memory: List<u8>,
+  pub readonly a: u8 = 0,
+  pub readonly x: u8 = 0,
+  pub readonly chip: Chip,
+  pub readonly memory: List<u8>,  // One bank after another.
 }
+  claim @bank < @chip.banks and @memory.size == @chip.banks * @chip.bank_size
 
 // What a step needs from the world outside.
 pub type Event = nothing | wants_input | wrote(u8) | halted
@@ -69,6 +71,8 @@ pub fn Machine.step(edit self, code: [Instruction]) -> Event fails Fault {
 }
 
 fn Machine.compute(edit self, operation: Compute, value: u8) {
+  claim @a == meaning.computed(operation, old @a, value)
+
   match operation {
     :load => @a = value
     :index => @x = value

@@ -81,7 +81,7 @@ fn continues(evidence: [Evidence], at: Int, bank: Bank, exits: Banks) -> Bool {
 }
 
 // The evidence allows this state, and each that a `ret` could lead to, all the way down the stack.
-spec fn covers(evidence: [Evidence], at: Size, bank: Bank, stack: [Size]) -> Bool {
+pub spec fn covers(evidence: [Evidence], at: Size, bank: Bank, stack: [Size]) -> Bool {
   at < evidence.size
     and evidence[at].selected[bank]
     and (stack.size == 0 or every exit in 0..max_banks {
