@@ -29,8 +29,10 @@ pub Damaged is Shown {
 // The bytes are this image, and nothing more.
 spec fn holds(bytes: [u8], image: Image) -> Bool {
   bytes.size == header_size + 2 * image.code.size
+    and bytes.starts_with("MITE")
     and bytes.be16(4) == u16(image.chip.banks)
     and bytes.be16(6) == u16(image.chip.bank_size)
+    and bytes.be16(8) == u16(image.code.size)
     and every address, instruction in image.code {
       isa.decode(bytes.load_be16(header_size + 2 * address)) == instruction
     }
@@ -49,6 +51,9 @@ pub fn encode(image: Image) -> List<u8> {
 
 pub fn decode(bytes: [u8]) -> Image fails Damaged {
   claim if succeeds { holds(bytes, result) }
+  claim every image: Image {
+    if holds(bytes, image) { succeeds and result == image }
+  }
 
   if bytes.size < header_size or not bytes.starts_with("MITE") { fail :not_an_image }
   banks = BankCount.of(bytes.load_be16(4)) else fail :unknown_chip
@@ -65,3 +70,6 @@ pub fn decode(bytes: [u8]) -> Image fails Damaged {
 
   Image { chip: Chip { banks, bank_size }, code }
 }
+
+// `run` accepts what `build` wrote, and loads the very same chip and code.
+pub proof fn decoding_undoes_encoding(image: Image) { claim decode(encode(image)) == image }

@@ -34,7 +34,28 @@ RunOptions is cli.Cli
 // The message says what's wrong with the firmware or the image.
 data Refused { message: Text }
 
+// The only file that's written is the image of a build that passed its checks.
+claim before io.save(_, bytes, _) {
+  any build.build(_, _, _) returned built { bytes == image.encode(built.program.image) }
+}
+
+claim never uses files except [files.read, io.save]
+
 fn build_image(file: cli.File, options: BuildOptions) {
+  // It's built from the firmware that was named, for the chip that was asked for.
+  claim before firmware.parse(text) {
+    any io.read(path, _) returned contents { path == file.path() and text == contents }
+  }
+
+  claim before build.build(source, chip, max_words) {
+    chip.banks == options.banks
+      and chip.bank_size == options.bank_size
+      and max_words == options.words
+      and any firmware.parse(_) returned parsed { source == parsed }
+  }
+
+  claim if succeeds { io.save returned _ }
+
   source = firmware.parse(io.read(file.path())) catch firmware.Mistake(mistake) {
     fail Refused { message: "{file.path()}:{mistake.line}: {mistake.message}" }
   }
