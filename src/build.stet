@@ -24,8 +24,9 @@ pub data Build {
   unplanned: Cost?,  // With only the switches needed, if the variables fit in their declared order.
 }
 
+// It uses no clock or other port, so the same firmware and chip always give the same image.
 pub fn build(source: Firmware, chip: Chip, max_words: WordCount) -> Build
-    fails packing.NoRoom | TooLong {
+    fails packing.NoRoom | TooLong uses nothing {
   claim if succeeds {
     result.program.source == source and result.program.image.chip == chip
   }
@@ -37,6 +38,9 @@ pub fn build(source: Firmware, chip: Chip, max_words: WordCount) -> Build
   }
 
   claim if succeeds { result.program.image.code.size <= max_words }
+  claim if succeeds and result.unplanned is some(cost) {
+    result.program.image.code.size <= cost.words
+  }
 
   // That's all that `simulation.image_does_what_firmware_says` asks for.
   claim if succeeds { simulation.is_correct(result.program, result.evidence) }

@@ -26,6 +26,8 @@ fn first_fit(chip: Chip, sizes: [BankSize], take placed: List<Bank>) -> List<Ban
 // Returns a bank for each variable. Only `gave_up` leaves it open whether they could fit.
 pub fn pack(chip: Chip, sizes: [BankSize], max_steps: Size = max_search_steps) -> List<Bank>
     fails NoRoom {
+  claim if succeeds and in_declared_order(chip, sizes) is some(declared) { result == declared }
+
   if sizes.find_where(size => size > chip.bank_size) is some(variable) { fail :too_large(variable) }
   if spare_bytes_of(chip, sizes) < 0 { fail :too_many_bytes }
   if in_declared_order(chip, sizes) is some(banks) { return banks }

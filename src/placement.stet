@@ -15,6 +15,8 @@ const tries = 4
 // `start` has a bank for each variable, and fits the chip. The result fits too, never makes longer
 // code, and is the same on every run.
 pub fn improve(source: Firmware, chip: Chip, demands: [Demand], start: [Bank]) -> List<Bank> {
+  claim count_words(source, demands, result) <= count_words(source, demands, start)
+
   ties = Affinity.new(source, chip, demands)
   var rng = random.new(0), best = copy start
   for _ in 0..tries {

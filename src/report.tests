@@ -1,5 +1,10 @@
-import ./firmware
-import ./isa { Chip }
+import ./emit
+import ./firmware { Firmware }
+import ./image
+import ./isa { Bank, Chip }
+import ./layout
+import ./samples
+import ./switches
 
 fn built_from(source: Str, bank_size: isa.BankSize) -> Build {
   build.build(firmware.parse(source), Chip { banks: 2, bank_size }, 100)
@@ -38,6 +43,58 @@ test "firmware with no variables saves nothing" {
   text = summary(built_from("halt", 1))
   expect text.starts_with("bank 0  0/1 bytes\nbank 1  0/1 bytes\n")
   expect text.ends_with("saved 0 of 1 word (0.0%)\n")
+}
+
+// Returns the switches and the words in a row of the summary.
+fn reported(text: Str, title: Str) -> (Int, Int)? {
+  line = try text.lines().first_where(it => it.starts_with(title))
+  [switch_count, words] = line[title.size..].words().list() else return none
+  (try switch_count.to_int(), try words.to_int())
+}
+
+// Makes the code, and counts its switches and its words.
+fn measured(source: Firmware, chip: Chip, banks: [Bank], chosen: [Bank?]) -> (Int, Int) {
+  sizes = source.variables.map(variable => variable.size)
+  places = layout.lay_out(chip, sizes, banks) else panic("the banks fit")
+  code = emit.emit(source.statements, places, chosen).code
+  (code.count(word => word is :select(_)), code.size)
+}
+
+fn declared_banks(source: Firmware, chip: Chip) -> List<Bank>? {
+  var used = List.filled(chip.banks, 0), banks = List<Bank>()
+  for variable in source.variables {
+    bank = try used.find_where(bytes => bytes + variable.size <= chip.bank_size)
+    used[bank] += variable.size
+    banks.push(bank)
+  }
+
+  banks
+}
+
+test "each count in the summary is that of real code" (seed: u64) {
+  sample = samples.short(seed)
+  source = firmware.parse(sample.text)
+  built = build.build(source, sample.chip, isa.max_words)
+  text = summary(built)
+
+  // After a header of ten bytes each word has two, and a switch's first is 0x10.
+  words = image.encode(built.program.image)[10..].chunks(2).map(word => word[0])
+  expect reported(text, "this build") == (words.count(byte => byte == 0x10), words.size)
+
+  demands = switches.find_demands(source)
+  banks = built.program.places.map(place => place.bank)
+  every_access = switches.for_every_demand(source.statements.size, demands, banks)
+  naive = measured(source, sample.chip, banks, every_access)
+  expect naive.0 == sample.text.count(" v") - source.variables.size
+  expect reported(text, "a switch for every access") == naive
+  expect text.contains("\nsaved {naive.1 - words.size} of {naive.1} words")
+
+  unplanned = declared_banks(source, sample.chip).map(declared => {
+    needed = switches.where_needed(source.statements.size, demands, declared)
+    measured(source, sample.chip, declared, needed)
+  })
+
+  expect reported(text, "variables in declared order") == unplanned
 }
 
 test "a listing shows the words that were added" {
