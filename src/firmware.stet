@@ -87,14 +87,13 @@ pub fn parse(source: [u8]) -> Firmware fails Mistake {
   Firmware { variables: parser.variables, statements }
 }
 
-// Splits a line at its spaces, and leaves out its comment. A quoted character is always one word.
+// Splits a line at its spaces, and leaves out its comment. A quoted character does neither.
 fn split_words(line: Str) -> List<Str> {
   var words = List<Str>(), rest = line.trim_start()
   while not rest.is_empty() and rest[0] != ';' {
-    size = if rest.bytes is ['\'', _, '\'', ..] {
-      3
-    } else {
-      rest.bytes.find_where(byte => byte.is_space() or byte == ';') else rest.size
+    var size = 0
+    while rest.get(size) is some(byte) and not byte.is_space() and byte != ';' {
+      size += if rest.bytes[size..] is ['\'', _, '\'', ..] { 3 } else { 1 }
     }
 
     words.push(rest[..size])

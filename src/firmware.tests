@@ -75,3 +75,16 @@ test "the longest firmware" {
   expect complaint("halt\n".repeat(4096)) == "none"
   expect complaint("halt\n".repeat(4097)) == "4097: no Mite holds more than 4096 instructions"
 }
+
+test "every byte can be written in each way, as a value or as an index" {
+  for value in 0..=255 {
+    var ways: List<Text> = ["{value}", "0x{value.hex(2)}", "named"]
+    if 32 <= value < 127 { ways.push("'{Char(u8(value))}'") }
+    for way in ways {
+      firmware = parse("const named = {value}\nvar a\nvar b[256]\nadd {way}\ninc b[{way}]\nhalt")
+      expect firmware.statements[0].instruction == :compute(:add, :literal(u8(value)))
+      expect firmware.statements[1].instruction == :update(:increment, Cell { offset: u8(value) })
+      expect firmware.statements[1].variable == 1
+    }
+  }
+}
