@@ -166,3 +166,17 @@ test "the size that savings are counted from is a real build's" (seed: u64) {
   expect built.naive.switches == source.statements.count(it => it.variable is not none)
   expect built.naive.words >= built.program.image.code.size
 }
+
+// The skip is widened, and its jump goes to the last word.
+fn far_targets(padding: Size) -> Firmware {
+  firmware.parse(
+    "var a[4]\nvar b[4]\ncall far\n{"halt\n".repeat(padding)}far: in\nskipz a\ninc b\nret"
+  )
+}
+
+test "code can fill the last word of the largest chip, and no more" {
+  code = build(far_targets(4089), small_chip, isa.max_words).program.image.code
+  expect code.size == 4096
+  expect code[0] == :call(4090) and code[4092] == :jump(4095)
+  expect build(far_targets(4090), small_chip, isa.max_words) fails TooLong { words: 4097 }
+}

@@ -57,6 +57,13 @@ test "what build writes can be run" with scenarios {
   })
 }
 
+test "build and run carry bytes that aren't text" with scenarios {
+  with_tool(() => {
+    expect build_source("top: in\nxor 0x80\nout\njump top").exit_code == 0
+    expect run_command("run a.bin", input: "\u{FEFF}\u{80}").stdout == "o;?B\u{0}"
+  })
+}
+
 test "build says why it refuses, and leaves the old image" with scenarios {
   with_tool(() => {
     write_file("a.bin", "old")

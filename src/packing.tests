@@ -27,6 +27,22 @@ test "variables are packed whenever they can be" (small_sizes: SmallSizes) {
   }
 }
 
+test "and on other chips, whose banks they nearly fill" (seed: u64) {
+  var rng = random.new(seed), sizes = List<BankSize>()
+  other = Chip { banks: rng.between(2, 4), bank_size: rng.between(1, 24) }
+  while sizes.size < 9 {
+    size = BankSize(rng.between(1, other.bank_size))
+    if size > spare_bytes_of(other, sizes) { break }
+    sizes.push(size)
+  }
+
+  if can_fit(sizes, List.filled(other.banks, Int(other.bank_size))) {
+    expect layout.lay_out(other, sizes, pack(other, sizes)) is not none
+  } else {
+    expect pack(other, sizes) fails :no_arrangement
+  }
+}
+
 test "a fit that neither the declared order nor largest-first finds" {
   expect pack(Chip { banks: 2, bank_size: 10 }, [5, 4, 4, 3, 2, 2]) == [0, 1, 1, 0, 0, 1]
 }
