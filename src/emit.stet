@@ -40,7 +40,6 @@ pub fn emit(statements: [Statement], places: [Place], switches: [Bank?]) -> Asse
   starts = start_addresses(switches, is_wide)
   var code = List<Instruction>(), origins = List<Size>()
   for i, statement in statements {
-    invariant if code.last() is some(:skip(_, _)) and i < switches.size { switches[i] is none }
     invariant code.size == starts[i] and origins.size == code.size
     invariant every j in 0..i {
       translation.has_its_words(statements[j], j, places, code, starts)

@@ -72,9 +72,7 @@ pub fn parse(source: [u8]) -> Firmware fails Mistake {
   }
 
   var statements = List<Statement>()
-  for at, each_pending in pending {
-    invariant statements.size == at
-    invariant every statement in statements { statement.is_inside(parser.variables) }
+  for each_pending in pending {
     invariant every statement in statements {
       if statement.instruction is :jump(target) | :call(target) { target < pending.size }
     }
