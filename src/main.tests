@@ -57,10 +57,11 @@ test "what build writes can be run" with scenarios {
   })
 }
 
-test "build and run carry bytes that aren't text" with scenarios {
+test "build and run carry all eight bits of a byte" with scenarios {
   with_tool(() => {
     expect build_source("top: in\nxor 0x80\nout\njump top").exit_code == 0
     expect run_command("run a.bin", input: "\u{FEFF}\u{80}").stdout == "o;?B\u{0}"
+    expect run_command("run a.bin", input: "o;?B\u{0}").stdout == "\u{FEFF}\u{80}"
   })
 }
 

@@ -97,6 +97,24 @@ test "each count in the summary is that of real code" (seed: u64) {
   expect reported(text, "variables in declared order") == unplanned
 }
 
+test "each bank's row has the variables that were put there, and their bytes" (seed: u64) {
+  sample = samples.short(seed)
+  built = build.build(firmware.parse(sample.text), sample.chip, isa.max_words)
+  rows = summary(built).lines()
+  for bank in 0..sample.chip.banks {
+    var names = List<Text>(), end = 0
+    for i, place in built.program.places {
+      if place.bank != bank { continue }
+      size = place.end - place.start
+      names.push(if size == 1 { "v{i}" } else { "v{i}[{size}]" })
+      end = max(end, place.end)
+    }
+
+    expect rows[bank].words().list().join(" ")
+      == "bank {bank} {end}/{sample.chip.bank_size} bytes {names.join(" ")}".trim_end()
+  }
+}
+
 test "a listing shows the words that were added" {
   source = "var a[2]\nvar b[2]\ntop: in\nskipz a[1]\nstore b[x]\nadd 10\ncall top\nhalt"
   expect listing(built_from(source, 2).program) == """
