@@ -19,7 +19,7 @@
 
 ## Other rules
 - "Certain" means on every path, where any skip may go either way and a `ret` goes back to its own
-  call. The values of variables aren't tracked.
+  call. The values of variables and the depth of the stack aren't tracked.
 - A switch goes just before its access, or before the skips that guard it if they use no memory.
   It isn't moved any further, such as out of a loop or into a caller.
 - Code that no path reaches is kept and gets no switches, and those count as saved.
