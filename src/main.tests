@@ -113,3 +113,22 @@ test "the README's example" with scenarios {
       .ends_with("saved 42 of 145 words (29.0%)\n")
   })
 }
+
+// With a bank for each task, that's 609 instructions and 3 switches.
+test "four tasks that fit small banks also fit larger ones" with scenarios {
+  var source = ""
+  for i in 0..19 {
+    for task in 0..4 { source.add("var v{task}_{i}\n") }
+  }
+
+  for task in 0..4 {
+    for stride in 1..=8 {
+      for i in 0..19 { source.add("inc v{task}_{i * stride % 19}\n") }
+    }
+  }
+
+  with_tool(() => {
+    built = build_source("{source}halt", "--words 612 --bank-size {each(19, 32)}")
+    expect built.stderr == "" and built.exit_code == 0
+  })
+}
