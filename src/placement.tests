@@ -1,3 +1,4 @@
+import random
 import ./layout
 import ./model { small_chip }
 import ./packing
@@ -30,6 +31,38 @@ test "four tasks whose variables were declared in turn get a bank each" {
 
   source = firmware.parse("{text}halt")
   expect sizes_before_and_after(source, Chip { banks: 4, bank_size: 8 }).1 == 97 + 3
+}
+
+// One task for each bank, run one after another. A task has from half to seven eighths of a bank,
+// and uses only its own variables, though maybe not all of them.
+fn separate_tasks(seed: u64, chip: Chip) -> Firmware {
+  var rng = random.new(seed), declarations = List<Text>(), code = ""
+  unused_share = [0.0, 0.15][rng.below(2)]
+  for task in 0..chip.banks {
+    var room = rng.between(chip.bank_size / 2, chip.bank_size * 7 / 8), accesses = List<Text>()
+    while room > 0 {
+      name = "v{task}_{room}"
+      size = min([1, 1, 1, 1, 2, 4][rng.below(6)], room)
+      room -= size
+      declarations.push("var {name}[{size}]\n")
+      if not rng.chance(unused_share) { accesses.grow_by(rng.between(2, 5), "inc {name}\n") }
+    }
+
+    rng.shuffle(edit accesses)
+    code.add(accesses.join(""))
+  }
+
+  rng.shuffle(edit declarations)
+  firmware.parse("{declarations.join("")}{code}halt")
+}
+
+// The search doesn't promise the best, so the seeds are fixed.
+test "tasks that could have a bank each need no more switches than that, with room to spare" {
+  set_time_limit(120s)
+  (banks, bank_size) = each((2, 256), (4, 32), (4, 128), (8, 64))
+  chip = Chip { banks, bank_size }
+  source = separate_tasks(u64(each(0..4)), chip)
+  expect sizes_before_and_after(source, chip).1 - source.statements.size <= chip.banks - 1
 }
 
 // Tries every bank for every variable.

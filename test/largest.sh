@@ -29,6 +29,18 @@ set -- $(grep '^this build' report)
 head -c 64 /dev/zero | tr '\0' '\3' | "$PROGRAM" run tasks.bin > out
 head -c 64 /dev/zero | tr '\0' T | cmp - out
 
+# With room to spare, eight tasks of 157 variables should still get a bank each.
+awk 'BEGIN {
+  for (i = 0; i < 8 * 157; i++) print "var v" (i * 1021) % (8 * 157)
+  for (task = 0; task < 8; task++)
+    for (i = 0; i < 3 * 157; i++) print "inc v" task * 157 + i * (1 + 11 * int(i / 157)) % 157
+  print "halt"
+}' > roomy.mite
+
+"$PROGRAM" build roomy.mite -o roomy.bin --banks 8 --bank-size 256 --words 4096 > report
+set -- $(grep '^this build' report)
+[ "$3" -le 7 ]
+
 # The hardest case for the analysis: any of a thousand variables can come before any other.
 awk 'BEGIN {
   for (i = 0; i < 1000; i++) print "var v" i
