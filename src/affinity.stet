@@ -48,30 +48,85 @@ fn find_groups(source: Firmware, demands: [Demand]) -> List<Group> {
   words_by_members.map((members, words) => Group { members, words })
 }
 
-// Fills one bank after another, always with the variable that has the greatest share of its ties to
-// those already there. Returns none if some are left over.
+// Grows one bank after another, and returns none if some variables are left over.
 pub fn Affinity.grow_banks(self, edit rng: random.Rng) -> List<Bank>? {
-  ties = @groups_of.map(groups => F64(1 + groups.sum(group => @groups[group].words)))
   var banks = List.filled(@sizes.size, Bank(0))
   var unplaced = List.filled_by(@sizes.size, variable => Size(variable))
   rng.shuffle(edit unplaced)
 
   for bank in 0..@chip.banks {
-    var room = Int(@chip.bank_size), pull = List.filled(@sizes.size, 0.0)
-    while unplaced.find_max_by(it => (@sizes[it] <= room, pull[it] / ties[it], @sizes[it]))
-          is some(best)
-        and @sizes[unplaced[best]] <= room {
-      variable = unplaced.remove(best)
-      banks[variable] = bank
-      room -= @sizes[variable]
-      for index in @groups_of[variable] {
-        group = @groups[index]
-        for member in group.members {
-          pull[member] += F64(group.words) / F64(group.members.size - 1)
-        }
+    fillers = unplaced.filter(it => @is_filler(it))
+    others = unplaced.filter(it => not @is_filler(it))
+    later_room = (@chip.banks - bank - 1) * @chip.bank_size
+
+    var chosen = @fill(@chip.bank_size, others)
+    chosen.truncate(@count_to_keep(chosen, others, later_room))
+    chosen.extend(@fill(@chip.bank_size - @bytes_of(chosen), fillers))
+
+    for variable in chosen { banks[variable] = bank }
+    unplaced.retain(it => not chosen.has(it))
+  }
+
+  if unplaced.is_empty() { banks } else { none }
+}
+
+// A variable with no ties can go anywhere, so it waits for a gap, unless it's too large to count on
+// finding one.
+fn Affinity.is_filler(self, variable: Size) -> Bool {
+  @groups_of[variable].is_empty() and @sizes[variable] <= @chip.bank_size / 8
+}
+
+fn Affinity.bytes_of(self, variables: [Size]) -> Size { variables.sum(it => @sizes[it]) }
+
+// Picks candidates until no more fit in `bytes`, always the one that has the greatest share of its
+// ties to those already picked. Returns them in that order.
+fn Affinity.fill(self, bytes: Size, candidates: [Size]) -> List<Size> {
+  ties = @groups_of.map(groups => F64(1 + groups.sum(group => @groups[group].words)))
+  var room = Int(bytes), pull = List.filled(@sizes.size, 0.0)
+  var left = copy candidates, picked = List<Size>()
+  while left.find_max_by(it => (@sizes[it] <= room, pull[it] / ties[it], @sizes[it])) is some(best)
+      and @sizes[left[best]] <= room {
+    variable = left.remove(best)
+    picked.push(variable)
+    room -= @sizes[variable]
+    for index in @groups_of[variable] {
+      group = @groups[index]
+      for member in group.members {
+        pull[member] += F64(group.words) / F64(group.members.size - 1)
       }
     }
   }
 
-  if unplaced.is_empty() { banks } else { none }
+  picked
+}
+
+// A full bank tends to end partway through a task, and annealing can't move that many variables at
+// once. So this finds where to stop: the point in `picked` that splits the fewest words for each
+// byte kept, among those where the rest of the candidates would fit in `later_room`.
+fn Affinity.count_to_keep(self, picked: [Size], candidates: [Size], later_room: Size) -> Size {
+  var outside = List.filled(@groups.size, 0)  // For each group, its members that have no bank yet.
+  for variable in candidates {
+    for index in @groups_of[variable] { outside[index] += 1 }
+  }
+
+  // A group with a member in an earlier bank is split whatever happens here.
+  is_whole = List.filled_by(@groups.size, index => outside[index] == @groups[index].members.size)
+  min_bytes = max(@bytes_of(candidates) - later_room, 1)
+  var bytes = 0, split_words = 0, best = picked.size, best_rate = F64.infinity()
+  for i, variable in picked {
+    bytes += @sizes[variable]
+    for index in @groups_of[variable] {
+      if not is_whole[index] { continue }
+      group = @groups[index]
+      if outside[index] == group.members.size { split_words += group.words }
+      outside[index] -= 1
+      if outside[index] == 0 { split_words -= group.words }
+    }
+
+    if bytes < min_bytes { continue }
+    rate = F64(split_words) / F64(bytes)
+    if rate <= best_rate { (best, best_rate) = (i + 1, rate) }
+  }
+
+  best
 }

@@ -22,3 +22,12 @@ test "banks grow around the variables that are used together" (seed: u64) {
   banks = affinity_of("inc a\ninc c\ninc a\ninc c\ninc b\ninc d\ninc b\ninc d").grow_banks(edit rng)
   expect banks is some([a, b, c, d, _]) and a == c and b == d and a != b
 }
+
+// a and b are used together, and so are c and d. e isn't used at all.
+test "a bank stops between two tasks, and what has no ties fills the gap" (seed: u64) {
+  variables = "var a[3]\nvar b[3]\nvar c\nvar d[5]\nvar e\n"
+  source = firmware.parse("{variables}{"inc a\ninc b\n".repeat(4)}{"inc c\ninc d\n".repeat(4)}halt")
+  ties = Affinity.new(source, Chip { banks: 3, bank_size: 8 }, switches.find_demands(source))
+  var rng = random.new(seed)
+  expect ties.grow_banks(edit rng) is some([a, b, c, d, e, _]) and a == b and c == d and e == 0
+}
