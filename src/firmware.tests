@@ -88,3 +88,7 @@ test "every byte can be written in each way, as a value or as an index" {
     }
   }
 }
+
+test "a carriage return doesn't hide the instruction after a comment" {
+  expect complaint("load 1 ; on\rload 0\nout\nhalt") == "1: end each line with LF or CR LF"
+}
