@@ -1,3 +1,5 @@
+import random
+
 test "every kind of line" {
   source = """
     ; A comment, and then a blank line.
@@ -91,4 +93,31 @@ test "every byte can be written in each way, as a value or as an index" {
 
 test "a carriage return doesn't hide the instruction after a comment" {
   expect complaint("load 1 ; on\rload 0\nout\nhalt") == "1: end each line with LF or CR LF"
+}
+
+// Unicode's line breaks. An editor may start a new line at any of them.
+const usual_breaks: List<Text> = ["\n", "\r\n"]
+const rare_breaks: List<Text> = ["\r", "\u{B}", "\u{C}", "\u{85}", "\u{2028}", "\u{2029}"]
+
+test "firmware has every instruction that an editor shows, or is refused" (seed: u64) {
+  var rng = random.new(seed), source = "", is_usual = true
+  count = rng.between(1, 8)
+  for i in 0..count {
+    source.add("add {i}")
+    source.add(["", " ", ";", " ; 200 °C … ';'", "\n; add 9"][rng.below(5)])
+    if rng.below(count) == 0 {
+      source.add(rare_breaks[rng.below(rare_breaks.size)])
+      is_usual = false
+    } else {
+      source.add(usual_breaks[rng.below(usual_breaks.size)])
+    }
+  }
+
+  firmware = parse("{source}out\nhalt") catch _ {
+    expect not is_usual
+    return
+  }
+
+  expect firmware.statements.map(statement => statement.instruction)
+    == List.filled_by(count, i => Instruction.compute(:add, :literal(u8(i)))) + [:output, :halt]
 }
