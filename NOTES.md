@@ -26,6 +26,8 @@
 - Firmware has to end with a `jump`, `ret` or `halt` that can't be skipped, and can't use `bank`.
 - Variables, constants and labels share one set of names, and `x` isn't one. A constant has to be
   declared before a `const` or `var` line that uses it. Otherwise the order is free.
+- Lines end with LF or CR LF. Any other line break inside a line, such as a lone CR, is refused,
+  even in a comment or in quotes.
 - An array's bare name means its first byte. A fixed index past its end is refused. An index in X
   can reach the variables after the array, and past the end of the bank it stops the run.
 - The same firmware and chip always give the same image, and it's never longer than with the

@@ -61,7 +61,9 @@ pub fn parse(source: [u8]) -> Firmware fails Mistake {
   var parser = Parser {}, pending = List<Pending>()
   for bytes in (source.strip_prefix(byte_order_mark) else source).split('\n') {
     parser.line += 1
-    words = split_words(bytes.utf8() else fail parser.mistake("this line isn't UTF-8"))
+    line = bytes.utf8() else fail parser.mistake("this line isn't UTF-8")
+    if has_inner_break(line) { fail parser.mistake("end each line with LF or CR LF") }
+    words = split_words(line)
     rest = parser.declare_names(words, pending.size)
     if rest.is_empty() { continue }
     if pending.size == isa.max_words {
@@ -83,6 +85,15 @@ pub fn parse(source: [u8]) -> Firmware fails Mistake {
 
   check_end(statements)
   Firmware { variables: parser.variables, statements }
+}
+
+// Some editors show such a line as two and some as one, so it's unclear where a comment would end.
+fn has_inner_break(line: Str) -> Bool {
+  for character in line.trim().chars {
+    if character is '\r' | '\u{B}' | '\u{C}' | '\u{85}' | '\u{2028}' | '\u{2029}' { return true }
+  }
+
+  false
 }
 
 // Splits a line at its spaces, and leaves out its comment. A quoted character does neither.

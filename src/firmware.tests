@@ -66,6 +66,7 @@ test complaint {
   "load 99999999999999999999" => "1: can't read `99999999999999999999` as a number"
   "load '['\nhalt"            => "none"
   "\u{FEFF}halt"              => "none"
+  "in\r\r\n\u{C}\nhalt\r"     => "none"
   "store 1"                   => "1: store needs a variable"
   "bank 1"                    => "1: leave bank switches out, since they're added for you"
   "load"                      => "1: `load` isn't an instruction"
