@@ -36,7 +36,7 @@ pub fn Flow.join(self, first: BitSet, take second: BitSet) -> BitSet {
 }
 
 // Returns the addresses that can come next, and for a call, both its target and its return address.
-fn successors(instruction: Instruction, at: Size) -> List<Size> {
+pub fn successors(instruction: Instruction, at: Size) -> List<Size> {
   match instruction {
     :skip(_, _) => [at + 1, at + 2]
     :jump(target) => [target]
