@@ -4,6 +4,7 @@ import ./firmware { Firmware, Statement }
 import ./image { Image }
 import ./isa { Bank, Chip }
 import ./layout
+import ./nesting
 import ./packing
 import ./placement
 import ./program { Program }
@@ -20,8 +21,9 @@ pub data Cost { switches: Size, words: Size }
 pub data Build {
   program: Program,
   evidence: List<Evidence>,
-  naive: Cost,       // With a switch for every access.
+  naive: Cost,  // With a switch for every access.
   unplanned: Cost?,  // With only the switches needed, if the variables fit in their declared order.
+  overflow: List<Size>?,  // The addresses of calls that can overflow the stack, outermost first.
 }
 
 // It uses no clock or other port, so the same firmware and chip always give the same image.
@@ -65,7 +67,7 @@ pub fn build(source: Firmware, chip: Chip, max_words: WordCount) -> Build
   naive = cost_of(statements, switches.for_every_demand(statements.size, demands, banks))
   unplanned = packing.in_declared_order(chip, sizes)
     .map(declared => cost_of(statements, switches.where_needed(statements.size, demands, declared)))
-  Build { program, evidence, naive, unplanned }
+  Build { program, evidence, naive, unplanned, overflow: nesting.find_overflow(assembly.code) }
 }
 
 fn cost_of(statements: [Statement], chosen: [Bank?]) -> Cost {

@@ -75,6 +75,13 @@ fn build_image(file: cli.File, options: BuildOptions) {
   }
 
   io.save(options.out.path(), image.encode(built.program.image))
+
+  // This comes before the report, so that a closed pipe can't leave an image without its warning.
+  if built.overflow is some(calls) {
+    warning = "{file.path()}: {report.overflow_warning(built.program, calls)}"
+    Log.line("banker: {system.unquoted_line(warning)}")
+  }
+
   if options.listing { io.write_stdout("{report.listing(built.program)}\n") }
   io.write_stdout(report.summary(built))
 }

@@ -2,6 +2,7 @@
 import unicode
 import ./build { Build, Cost }
 import ./isa
+import ./machine
 import ./program { Program }
 
 pub fn summary(built: Build) -> Text { "{bank_usage(built.program)}\n{savings(built)}" }
@@ -38,6 +39,12 @@ fn savings(built: Build) -> Text {
 }
 
 fn row(title: Str, cost: Cost) -> List<Text> { [title, "{cost.switches}", "{cost.words}"] }
+
+// `calls` are the addresses of calls that can overflow the stack.
+pub fn overflow_warning(program: Program, calls: [Size]) -> Text {
+  lines = calls.map(call => "{program.source.statements[program.origins[call]].line}")
+  "warning: calls can nest more than {machine.stack_depth} deep, at lines {lines.join(", ")}"
+}
 
 // One line for each word, with its address and code in hex, and the line that it was made for.
 pub fn listing(program: Program) -> Text {
