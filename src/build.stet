@@ -4,7 +4,7 @@ import ./firmware { Firmware, Statement }
 import ./image { Image }
 import ./isa { Bank, Chip }
 import ./layout
-import ./nesting
+import ./nesting { Nesting }
 import ./packing
 import ./placement
 import ./program { Program }
@@ -21,9 +21,9 @@ pub data Cost { switches: Size, words: Size }
 pub data Build {
   program: Program,
   evidence: List<Evidence>,
-  naive: Cost,  // With a switch for every access.
+  naive: Cost,       // With a switch for every access.
   unplanned: Cost?,  // With only the switches needed, if the variables fit in their declared order.
-  overflow: List<Size>?,  // The addresses of calls that can overflow the stack, outermost first.
+  nesting: Nesting,
 }
 
 // It uses no clock or other port, so the same firmware and chip always give the same image.
@@ -47,6 +47,11 @@ pub fn build(source: Firmware, chip: Chip, max_words: WordCount) -> Build
   // That's all that `simulation.image_does_what_firmware_says` asks for.
   claim if succeeds { simulation.is_correct(result.program, result.evidence) }
 
+  // And this is all that `nesting.no_run_overflows` asks for.
+  claim if succeeds and result.nesting is :fits(depths) {
+    nesting.rules_out_overflow(result.program.image.code, depths)
+  }
+
   statements = source.statements
   sizes = source.variables.map(variable => variable.size)
   start = packing.pack(chip, sizes)
@@ -67,7 +72,7 @@ pub fn build(source: Firmware, chip: Chip, max_words: WordCount) -> Build
   naive = cost_of(statements, switches.for_every_demand(statements.size, demands, banks))
   unplanned = packing.in_declared_order(chip, sizes)
     .map(declared => cost_of(statements, switches.where_needed(statements.size, demands, declared)))
-  Build { program, evidence, naive, unplanned, overflow: nesting.find_overflow(assembly.code) }
+  Build { program, evidence, naive, unplanned, nesting: nesting.analyze(assembly.code) }
 }
 
 fn cost_of(statements: [Statement], chosen: [Bank?]) -> Cost {

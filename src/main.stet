@@ -56,6 +56,15 @@ fn build_image(file: cli.File, options: BuildOptions) {
 
   claim if succeeds { io.save returned _ }
 
+  // It warns of every build that may overflow the stack, and only once the image is saved.
+  claim if succeeds {
+    every build.build(_, _, _) returned built {
+      (Log.line called) == (built.nesting is :too_deep(_))
+    }
+  }
+
+  claim before Log.line(_) { io.save returned _ }
+
   source = firmware.parse(io.read(file.path())) catch firmware.Mistake(mistake) {
     fail Refused { message: "{file.path()}:{mistake.line}: {mistake.message}" }
   }
@@ -77,7 +86,7 @@ fn build_image(file: cli.File, options: BuildOptions) {
   io.save(options.out.path(), image.encode(built.program.image))
 
   // This comes before the report, so that a closed pipe can't leave an image without its warning.
-  if built.overflow is some(calls) {
+  if built.nesting is :too_deep(calls) {
     warning = "{file.path()}: {report.overflow_warning(built.program, calls)}"
     Log.line("banker: {system.unquoted_line(warning)}")
   }

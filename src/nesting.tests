@@ -5,9 +5,9 @@ import ./model { small_chip }
 
 // The lines of the calls that overflow the stack, in the image that's built from `text`.
 fn deep_lines(text: Str) -> List<Size>? {
-  built = build.build(firmware.parse(text), small_chip, isa.max_words).program
-  calls = try find_overflow(built.image.code)
-  calls.map(call => built.source.statements[built.origins[call]].line)
+  built = build.build(firmware.parse(text), small_chip, isa.max_words)
+  :too_deep(calls) = built.nesting else return none
+  calls.map(call => built.program.source.statements[built.program.origins[call]].line)
 }
 
 // Routines r1 and so on, of two lines each. A call of r1 opens `depth` calls, counting itself.
@@ -157,9 +157,30 @@ test "it's also the lowest for every routine of four lines" {
       for fourth in choices {
         text = "{start}r7:\ns0: {first}\ns1: {second}\ns2: {third}\ns3: {fourth}\nret\nret"
         statements = firmware.parse(text).statements
-        calls = find_overflow(statements.map(it => it.instruction))
-        expect calls.map(all => all.map(call => statements[call].line)) == lowest_list(statements)
+        expect lowest_list(statements) == match analyze(statements.map(it => it.instruction)) {
+          :fits(_) => none
+          :too_deep(calls) => calls.map(call => statements[call].line)
+        }
       }
     }
   }
+}
+
+test "evidence that leaves out what can happen is refused" {
+  code = firmware.parse("call r1\nhalt\n{chain(8)}").statements.map(it => it.instruction)
+  :fits(found) = analyze(code) else panic("eight calls fit")
+  expect rules_out_overflow(code, found)
+  var evidence = found
+  if each(true, false) {
+    evidence[each(0..code.size)].reached = [false; stack_depth + 1]
+  } else {
+    evidence[each(2..code.size)].can_return = false
+  }
+
+  expect not rules_out_overflow(code, evidence)
+}
+
+test "evidence that allows everything doesn't pass recursion" {
+  everything = Evidence { can_return: true, reached: [true; stack_depth + 1] }
+  expect not rules_out_overflow([:call(0), :ret], [everything, everything])
 }
