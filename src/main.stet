@@ -87,7 +87,7 @@ fn build_image(file: cli.File, options: BuildOptions) {
 
   // This comes before the report, so that a closed pipe can't leave an image without its warning.
   if built.nesting is :too_deep(calls) {
-    warning = "{file.path()}: {report.overflow_warning(built.program, calls)}"
+    warning = "{file.text()}: {report.overflow_warning(built.program, calls)}"
     Log.line("banker: {system.unquoted_line(warning)}")
   }
 

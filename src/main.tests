@@ -228,7 +228,7 @@ test "a build that writes no image gives no warning" with scenarios {
 test "the warning has the path as it was given, and the source's lines" with scenarios {
   with_tool(() => {
     write_file("a.mite", "var a[32]\nvar b\n\ntop: skipz a\ninc b\n; again\ncall top\nret")
-    path = each("./a.mite", ".//a.mite")
+    path = each("./a.mite", ".//a.mite", "././a.mite")
     expect run_command("build {path} -o a.bin --listing").stderr
       == warning(path, "7, 7, 7, 7, 7, 7, 7, 7, 7")
   })
