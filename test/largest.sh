@@ -52,3 +52,27 @@ awk 'BEGIN {
 "$PROGRAM" build branches.mite -o branches.bin --banks 8 --bank-size 256 --words 4096 > report
 printf '\347\0\347' | "$PROGRAM" run branches.bin > out
 printf '\1\1\2' | cmp - out
+
+# Seven routines each call the next 583 times, so there are 583^7 chains of calls, all 8 deep.
+# $1 is the first seven lines.
+build_layers() {
+  awk -v start="$1" 'BEGIN {
+    print start
+    for (layer = 1; layer < 8; layer++) {
+      printf "r%d: ", layer
+      for (i = 0; i < 583; i++) print "call r" layer + 1
+      print "ret"
+    }
+    print "r8: ret"
+  }' > layers.mite
+  timeout 10 "$PROGRAM" build layers.mite -o layers.bin --words 4096 > report 2> warning
+  grep -q '^this build .* 4096$' report
+}
+
+build_layers 'in\ncall r1\ncall r1\nhalt\nouter: in\ncall r1\nret'
+[ ! -s warning ]
+
+# The only way to overflow comes after all of those chains.
+build_layers 'in\ncall r1\ncall outer\nhalt\nouter: in\ncall r1\nret'
+lines='3, 6, 8, 592, 1176, 1760, 2344, 2928, 3512'
+echo "banker: layers.mite: warning: calls can nest more than 8 deep, at lines $lines" | cmp - warning
