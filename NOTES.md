@@ -23,6 +23,8 @@ None.
   line, then the lowest second, and so on.
 - The warning comes as soon as the image is saved, before the report. A build that's refused, or
   that can't save its image, prints only why.
+- To keep the warning on one line, a control character in the path is escaped, as in `\x0a`. So is a
+  byte that isn't UTF-8.
 - A switch goes just before its access, or before the skips that guard it if they use no memory and
   no jump or call lands after the first of them. It isn't moved any further, such as out of a loop
   or into a caller.
