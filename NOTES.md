@@ -4,15 +4,20 @@
 None.
 
 ## Rules that must always hold
-1. Every access happens with its variable's bank selected, whichever path leads there.
-2. No bank is overfilled, no array straddles two, and no two variables share a byte.
+1. A shared variable has one value whichever bank is selected. Every other access happens with its
+   variable's bank selected, whichever path leads there.
+2. No bank is overfilled, no array straddles two, no two variables share a byte, and none lies only
+   partly in the shared bytes.
 3. A switch never comes between a skip and the instruction that it's meant to skip.
 4. The bytes that come out do what my firmware says.
 5. There's no switch where the right bank is already certain to be selected.
 6. The count of words saved is true.
 7. If a build succeeds with no warning, its image never overflows the stack, on any input.
 8. Every warning names nine calls that some path really has open together.
-9. Every image is byte for byte what it was before `build` gave warnings.
+9. With no shared bytes, every image is byte for byte what it was before `build` gave warnings, and
+   every listing and report is what it was before there were shared bytes.
+10. Shared bytes never cost words. Firmware with no marked variable that builds for a chip with only
+    the banks' own bytes also builds with shared bytes added, and is no longer.
 
 ## Other rules
 - "Certain" means on every path, where any skip may go either way and a `ret` goes back to its own
@@ -25,14 +30,22 @@ None.
   that can't save its image, prints only why.
 - To keep the warning on one line, a control character in the path is escaped, as in `\x0a`. So is a
   byte that isn't UTF-8.
-- A switch goes just before its access, or before the skips that guard it if they use no memory and
-  no jump or call lands after the first of them. It isn't moved any further, such as out of a loop
-  or into a caller.
+- A switch goes just before its access, or before the skips that guard it if they use no memory but
+  shared variables, and no jump or call lands after the first of them. It isn't moved any further,
+  such as out of a loop or into a caller.
+- An access to a shared variable never gets a switch, and leaves the bank as certain as it was.
+- Shared variables follow each other in declared order from the first shared offset, marked or not.
+- A variable that's marked `shared` is shared even if that makes the code longer. If the marked ones
+  don't fit, the refusal has the line of the first that doesn't, and comes before any other lack of
+  room. `shared` can still be a name.
+- A refusal for lack of room counts the shared bytes once, and gives them apart from the banks' own.
 - A skip whose guarded instruction needs a switch that can't go before the skip isn't refused. It
   becomes the opposite skip over a jump, and the switch follows that jump. That costs one more word,
   and only `--listing` shows it.
-- "Saved" is counted against the same firmware with a switch for every access. Code that no path
-  reaches is kept and gets no switches, and those count as saved.
+- "Saved" is counted against the same firmware with a switch for every access, as on a chip with no
+  shared bytes. Code that no path reaches is kept and gets no switches, and those count as saved.
+- A bank's row in the report counts only its own bytes. If the chip has shared bytes they get a row,
+  even if it's empty.
 - Firmware has to end with a `jump`, `ret` or `halt` that can't be skipped, and can't use `bank`.
 - Variables, constants and labels share one set of names, and `x` isn't one. A constant has to be
   declared before a `const` or `var` line that uses it. Otherwise the order is free.
@@ -40,9 +53,12 @@ None.
   even in a comment or in quotes.
 - An array's bare name means its first byte. A fixed index past its end is refused.
 - Keeping X inside its array is the firmware's job. Past the array's end it silently reaches
-  whichever variables were placed next, and past the end of the bank it stops the run.
+  whichever variables were placed next, past the bank's own bytes it reaches the shared ones, and
+  past the end of the bank it stops the run.
+- `run` refuses an image as an unknown chip unless it has fewer shared bytes than a bank has bytes.
 - The same firmware and chip always give the same image, and it's never longer than with the
-  variables in their declared order. The report leaves that row out if that order doesn't fit.
+  variables in their declared order. That order shares only the marked variables, and puts each of
+  the others in the first bank with room. The report leaves that row out if that order doesn't fit.
 - The search for a placement is quick, with no option to search for longer. If large arrays fill
   nearly every byte, it may add many more switches than the best placement would, or give up on a
   fit after a few seconds. It says so if it gives up, and never claims that there's no fit unless
