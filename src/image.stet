@@ -1,8 +1,9 @@
 // A runnable image, and its bytes. Numbers have their high byte first.
 //
 //   4 bytes   "MITE"
-//   2 bytes   the number of banks
-//   2 bytes   the bytes in each bank
+//   1 byte    the bytes that every bank shares
+//   1 byte    the number of banks
+//   2 bytes   the bytes in each bank, counting the shared ones
 //   2 bytes   the number of words
 //   the rest  the words, from address 0
 must not panic
@@ -30,7 +31,8 @@ pub Damaged is Shown {
 spec fn holds(bytes: [u8], image: Image) -> Bool {
   bytes.size == header_size + 2 * image.code.size
     and bytes.starts_with("MITE")
-    and bytes.be16(4) == u16(image.chip.banks)
+    and bytes[4] == image.chip.shared
+    and bytes[5] == image.chip.banks
     and bytes.be16(6) == u16(image.chip.bank_size)
     and bytes.be16(8) == u16(image.code.size)
     and every address, instruction in image.code {
@@ -42,7 +44,8 @@ pub fn encode(image: Image) -> List<u8> {
   claim holds(result, image)
 
   var bytes = copy "MITE".bytes
-  bytes.put_be16(u16(image.chip.banks))
+  bytes.push(u8(image.chip.shared))
+  bytes.push(u8(image.chip.banks))
   bytes.put_be16(u16(image.chip.bank_size))
   bytes.put_be16(u16(image.code.size))
   for instruction in image.code { bytes.put_be16(isa.encode(instruction)) }
@@ -56,10 +59,11 @@ pub fn decode(bytes: [u8]) -> Image fails Damaged {
   }
 
   if bytes.size < header_size or not bytes.starts_with("MITE") { fail :not_an_image }
-  banks = BankCount.of(bytes.load_be16(4)) else fail :unknown_chip
+  shared = Int(bytes[4])
+  banks = BankCount.of(bytes[5]) else fail :unknown_chip
   bank_size = BankSize.of(bytes.load_be16(6)) else fail :unknown_chip
   words = Int(bytes.load_be16(8))
-  if words > isa.max_words { fail :unknown_chip }
+  if shared >= bank_size or words > isa.max_words { fail :unknown_chip }
   if bytes.size != header_size + 2 * words { fail :wrong_length }
 
   var code = List<Instruction>()
@@ -68,7 +72,7 @@ pub fn decode(bytes: [u8]) -> Image fails Damaged {
     code.push(isa.decode(word) else fail :bad_word(address))
   }
 
-  Image { chip: Chip { banks, bank_size }, code }
+  Image { chip: Chip { banks, bank_size, shared }, code }
 }
 
 // `run` accepts what `build` wrote, and loads the very same chip and code.

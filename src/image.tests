@@ -24,3 +24,12 @@ test "a damaged image is refused" {
   expect decode(with_byte(8, 0x10)) fails :unknown_chip
   expect decode(with_byte(12, 0xFF)) fails :bad_word(1)
 }
+
+test "the fifth byte has the shared bytes, which must be fewer than a bank's" {
+  image = Image { ..decode(sample), chip: Chip { banks: 4, bank_size: 256, shared: 255 } }
+  expect encode(image) == with_byte(4, 255)
+  expect decode(with_byte(4, 255)) == image
+
+  expect decode(sample[..4] + [2, 4, 0, 3, 0, 0]).chip == Chip { banks: 4, bank_size: 3, shared: 2 }
+  expect decode(sample[..4] + [each(3, 4, 255), 4, 0, 3, 0, 0]) fails :unknown_chip
+}

@@ -17,11 +17,16 @@ pub const max_words = 4096
 
 pub type BankCount = Int where 2 <= it <= max_banks
 pub type BankSize = Int where 1 <= it <= max_bank_size
+pub type SharedSize = Int where 0 <= it < max_bank_size
 pub type Bank = Int where 0 <= it < max_banks
 pub type Address = Int where 0 <= it < max_words
 
-// The data memory of one member of the family.
-pub data Chip { banks: BankCount, bank_size: BankSize }
+// The data memory of one member of the family. The last `shared` offsets of every bank reach the
+// same bytes, and the offsets below them are the bank's own.
+pub data Chip { banks: BankCount, bank_size: BankSize, shared: SharedSize = 0 }
+  where shared < bank_size
+
+pub fn Chip.own_size(self) -> BankSize { @bank_size - @shared }
 
 // Each of these leaves its answer in the register A, except `index`, which loads X.
 pub table Compute | mnemonic: Str {
@@ -72,7 +77,7 @@ pub proof fn opposite_disagrees(condition: Test, a: u8, operand: u8) {
   claim condition.opposite.passes(a, operand) != condition.passes(a, operand)
 }
 
-// A byte of whichever bank is selected. If it's indexed, X is added to the offset.
+// A shared byte, or one of whichever bank is selected. If it's indexed, X is added to the offset.
 pub data Cell { offset: u8, is_indexed: Bool = false }
 
 pub type Operand = literal(u8) | memory(Cell)

@@ -12,7 +12,7 @@ pub type Machine {
   pub readonly a: u8 = 0,
   pub readonly x: u8 = 0,
   pub readonly chip: Chip,
-  pub readonly memory: List<u8>,  // One bank after another.
+  pub readonly memory: List<u8>,  // One bank after another. The shared bytes are kept in bank 0.
 }
   claim @bank < @chip.banks and @memory.size == @chip.banks * @chip.bank_size
 
@@ -96,7 +96,7 @@ fn Machine.read(self, operand: Operand) -> u8 fails Fault {
 fn Machine.locate(self, cell: Cell) -> Size fails Fault {
   offset = Int(cell.offset) + if cell.is_indexed { Int(@x) } else { 0 }
   if offset >= @chip.bank_size { fail :outside_bank }
-  @bank * @chip.bank_size + offset
+  if offset >= @chip.own_size() { offset } else { @bank * @chip.bank_size + offset }
 }
 
 pub type Ending = halted | out_of_input | out_of_steps | faulted(address: Size, Fault)

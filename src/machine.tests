@@ -1,9 +1,13 @@
 import ./isa { Test }
 
-fn try_code(code: [Instruction], input: [u8] = []) -> (List<u8>, Ending) {
+fn try_code(
+  code: [Instruction],
+  input: [u8] = [],
+  shared: isa.SharedSize = 0,
+) -> (List<u8>, Ending) {
   var output = List<u8>(), used = 0
   ending = run(
-    Image { chip: Chip { banks: 2, bank_size: 4 }, code },
+    Image { chip: Chip { banks: 2, bank_size: 4, shared }, code },
     100,
     () => {
       used += 1
@@ -66,6 +70,30 @@ test "each bank has its own bytes" {
     :output,
     :halt,
   ]) == ([255, 8], :halted)
+}
+
+test "the last offsets reach the same bytes from every bank, which start at zero" {
+  (shared, offset) = (each(0..4), each(0..4))
+  cell = Cell { offset: u8(offset) }
+  count: List<Instruction> = [:update(:increment, cell), :compute(:load, :memory(cell)), :output]
+  code = count + [:select(1)] + count + [:select(0)] + count + [:halt]
+  expect try_code(code, shared: shared).0
+    == if offset + shared >= 4 { [1, 2, 3] } else { [1, 1, 2] }
+}
+
+test "X past a bank's own bytes reaches the shared ones, and past those it faults" {
+  indexed = Cell { offset: 1, is_indexed: true }
+  code: List<Instruction> = [
+    :select(1),
+    :compute(:index, :literal(2)),
+    :update(:decrement, indexed),
+    :select(0),
+    :compute(:load, :memory(Cell { offset: 3 })),
+    :output,
+    :compute(:index, :literal(3)),
+    :update(:decrement, indexed),
+  ]
+  expect try_code(code, shared: 2) == ([255], :faulted(7, :outside_bank))
 }
 
 test "a call returns, and the run stops when the input ends" {
