@@ -161,7 +161,7 @@ test "the size that savings are counted from is a real build's" (seed: u64) {
   source = firmware.parse(model.random_source(seed, true))
   built = build(source, small_chip, isa.max_words)
   banks = built.program.places.map(place => place.bank)
-  chosen = switches.for_every_demand(source.statements.size, switches.find_demands(source), banks)
+  chosen = switches.for_every_access(source.statements, banks)
   code = emit.emit(source.statements, built.program.places, chosen).code
 
   expect built.naive.words == code.size

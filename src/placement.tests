@@ -6,11 +6,10 @@ import ./packing
 // Returns the size of the code in the order of declaration, and after placement.
 fn sizes_before_and_after(source: Firmware, chip: Chip) -> (Size, Size) {
   sizes = source.variables.map(variable => variable.size)
-  demands = switches.find_demands(source)
   start = packing.pack(chip, sizes)
-  banks = improve(source, chip, demands, start)
+  banks = improve(source, chip, start)
   expect layout.lay_out(chip, sizes, banks) is not none
-  (count_words(source, demands, start), count_words(source, demands, banks))
+  (count_words(source, start), count_words(source, banks))
 }
 
 test "placement fits, and never makes the code longer" (seed: u64) {
@@ -68,14 +67,13 @@ test "tasks that could have a bank each need no more switches than that, with ro
 // Tries every bank for every variable.
 fn fewest_words(source: Firmware, chip: Chip) -> Size? {
   sizes = source.variables.map(variable => variable.size)
-  demands = switches.find_demands(source)
   List
     .filled_by(
       chip.banks.pow(sizes.size),
       choice => List.filled_by(sizes.size, i => Bank(choice / chip.banks.pow(i) % chip.banks)),
     )
     .filter(banks => layout.lay_out(chip, sizes, banks) is not none)
-    .map(banks => count_words(source, demands, banks))
+    .map(banks => count_words(source, banks))
     .min()
 }
 

@@ -81,16 +81,15 @@ test "each count in the summary is that of real code" (seed: u64) {
   words = image.encode(built.program.image)[10..].chunks(2).map(word => word[0])
   expect reported(text, "this build") == (words.count(byte => byte == 0x10), words.size)
 
-  demands = switches.find_demands(source)
   banks = built.program.places.map(place => place.bank)
-  every_access = switches.for_every_demand(source.statements.size, demands, banks)
+  every_access = switches.for_every_access(source.statements, banks)
   naive = measured(source, sample.chip, banks, every_access)
   expect naive.0 == sample.text.count(" v") - source.variables.size
   expect reported(text, "a switch for every access") == naive
   expect text.contains("\nsaved {naive.1 - words.size} of {naive.1} words")
 
   unplanned = declared_banks(source, sample.chip).map(declared => {
-    needed = switches.where_needed(source.statements.size, demands, declared)
+    needed = switches.where_needed(source.statements, declared)
     measured(source, sample.chip, declared, needed)
   })
 

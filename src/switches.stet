@@ -54,27 +54,27 @@ fn demanded_variables(statements: [Statement]) -> List<Size?> {
   demanded
 }
 
-fn Demand.is_already_met(self, banks: [Bank]) -> Bool {
-  bank = banks[@variable]
-  (bank == 0 or not @may_be_first) and @previous.iter().all(other => banks[other] == bank)
-}
-
 // Returns, for each statement, the bank to select just before it, unless that's certain already.
-pub fn where_needed(statement_count: Size, demands: [Demand], banks: [Bank]) -> List<Bank?> {
+pub fn where_needed(statements: [Statement], banks: [Bank]) -> List<Bank?> {
   claim every switch in result {
     if switch is some(bank) { banks.has(bank) }
   }
 
-  for_every_demand(statement_count, demands.filter(it => not it.is_already_met(banks)), banks)
+  var switches = for_every_access(statements, banks)
+  marks = switches.map(switch => switch.map(bank => Size(bank)))
+  code = statements.map(statement => statement.instruction)
+  for at, selected in flow.analyze(code, marks, 0, isa.max_banks).arriving {
+    if selected.iter().all(bank => bank == marks[at]) { switches[at] = none }
+  }
+
+  switches
 }
 
 // Returns, for each statement, the bank that it demands.
-pub fn for_every_demand(statement_count: Size, demands: [Demand], banks: [Bank]) -> List<Bank?> {
+pub fn for_every_access(statements: [Statement], banks: [Bank]) -> List<Bank?> {
   claim every switch in result {
     if switch is some(bank) { banks.has(bank) }
   }
 
-  var switches: List<Bank?> = List.filled(statement_count, none)
-  for demand in demands { switches[demand.at] = banks[demand.variable] }
-  switches
+  demanded_variables(statements).map(demanded => demanded.map(variable => banks[variable]))
 }

@@ -15,7 +15,7 @@ test demanded_at {
 // Returns the statements that get a switch, with a in bank 0 and b in bank 1.
 fn switched_at(source: Str) -> List<Size> {
   parsed = firmware.parse("var a\nvar b\n{source}")
-  switches = where_needed(parsed.statements.size, find_demands(parsed), [0, 1])
+  switches = where_needed(parsed.statements, [0, 1])
   List.filled_by(switches.size, at => Size(at)).filter(at => switches[at] is not none)
 }
 
