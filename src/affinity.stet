@@ -4,12 +4,13 @@
 // before it. So each demand makes a group of variables, which costs words if it's split.
 import random
 import ./firmware { Firmware }
-import ./isa { Bank, Chip }
-import ./switches { Demand }
+import ./isa { Bank, Chip, Home }
+import ./switches
 
 pub data Group { members: List<Size>, words: Size }
 
-// Reset counts as one more variable, which comes last and takes no bytes.
+// Shared variables are left out, and the others are numbered in order. Reset counts as one more
+// variable, which comes last and takes no bytes.
 pub data Affinity {
   chip: Chip,
   sizes: List<Size>,  // For each variable.
@@ -17,11 +18,21 @@ pub data Affinity {
   groups_of: List<List<Size>>,  // For each variable.
 }
 
-pub fn Affinity.new(source: Firmware, chip: Chip, demands: [Demand]) -> Affinity {
-  sizes = source.variables.map(variable => Size(variable.size)) + [0]
+pub fn Affinity.new(source: Firmware, chip: Chip, homes: [Home]) -> Affinity {
+  require chip.shared == 0
+
+  var sizes = List<Size>(), numbers = List<Size>()
+  for i, variable in source.variables {
+    numbers.push(sizes.size)
+    if homes[i] is not none { sizes.push(variable.size) }
+  }
+
+  numbers.push(sizes.size)
+  sizes.push(0)
 
   // A group that no bank can hold costs the same wherever its members are.
-  groups = find_groups(source, demands)
+  groups = find_groups(source, homes)
+    .map(group => Group { ..group, members: group.members.map(member => numbers[member]) })
     .filter(group => group.members.sum(member => sizes[member]) <= chip.bank_size)
 
   var groups_of = List.filled(sizes.size, List<Size>())
@@ -32,10 +43,10 @@ pub fn Affinity.new(source: Firmware, chip: Chip, demands: [Demand]) -> Affinity
   Affinity { chip, sizes, groups, groups_of }
 }
 
-fn find_groups(source: Firmware, demands: [Demand]) -> List<Group> {
+fn find_groups(source: Firmware, homes: [Home]) -> List<Group> {
   var words_by_members = Map<List<Size>, Int>()
-  for demand in demands {
-    var members = demand.previous
+  for demand in switches.find_demands(source, homes) {
+    var members = copy demand.previous
     members.add(demand.variable)
     if demand.may_be_first { members.add(source.variables.size) }
     if members.count() < 2 { continue }

@@ -1,8 +1,8 @@
 const chip = Chip { banks: 2, bank_size: 2 }
 
-fn affinity_of(code: Str) -> Affinity {
+fn affinity_of(code: Str, homes: [Home] = [0, 0, 0, 0]) -> Affinity {
   source = firmware.parse("var a\nvar b\nvar c\nvar d\n{code}\nhalt")
-  Affinity.new(source, chip, switches.find_demands(source))
+  Affinity.new(source, chip, homes)
 }
 
 test "a group costs a word for each switch, and one for each skip that's widened" {
@@ -17,6 +17,16 @@ test "a group that no bank can hold is left out" {
   expect affinity_of("skipz a\ninc b\ninc c").groups.map(group => group.members) == [[0, 4], [0, 1]]
 }
 
+test "a shared variable is left out, and those on either side of it are tied" {
+  ties = affinity_of("inc a\ninc b\ninc c\nskipz b\ninc d", [0, none, 0, 0])
+  expect ties.sizes == [1, 1, 1, 0]
+  expect ties.groups == [
+    Group { members: [0, 3], words: 1 },
+    Group { members: [0, 1], words: 1 },
+    Group { members: [1, 2], words: 1 },
+  ]
+}
+
 test "banks grow around the variables that are used together" (seed: u64) {
   var rng = random.new(seed)
   banks = affinity_of("inc a\ninc c\ninc a\ninc c\ninc b\ninc d\ninc b\ninc d").grow_banks(edit rng)
@@ -27,7 +37,7 @@ test "banks grow around the variables that are used together" (seed: u64) {
 test "a bank stops between two tasks, and what has no ties fills the gap" (seed: u64) {
   variables = "var a[3]\nvar b[3]\nvar c\nvar d[5]\nvar e\n"
   source = firmware.parse("{variables}{"inc a\ninc b\n".repeat(4)}{"inc c\ninc d\n".repeat(4)}halt")
-  ties = Affinity.new(source, Chip { banks: 3, bank_size: 8 }, switches.find_demands(source))
+  ties = Affinity.new(source, Chip { banks: 3, bank_size: 8 }, [0, 0, 0, 0, 0])
   var rng = random.new(seed)
   expect ties.grow_banks(edit rng) is some([a, b, c, d, e, _]) and a == b and c == d and e == 0
 }

@@ -1,15 +1,14 @@
 import ./firmware
 import ./model { small_chip }
 import ./packing
-import ./switches
 
 test "the running totals stay true, and no bank stays overfull" (seed: u64) {
   source = firmware.parse(model.random_source(seed, true))
-  ties = Affinity.new(source, small_chip, switches.find_demands(source))
+  start = packing.pack(small_chip, source.variables.map(variable => variable.size))
+  ties = Affinity.new(source, small_chip, start)
   if ties.groups.is_empty() { return }
 
-  start = packing.pack(small_chip, source.variables.map(variable => variable.size))
-  var partition = Partition.new(ties, start + [0]), rng = random.new(seed)
+  var partition = Partition.new(ties, start.filter_map(home => home) + [0]), rng = random.new(seed)
   for _ in 0..50 {
     partition.try_a_change(ties, 2.0, edit rng)
     fresh = Partition.new(ties, partition.banks)

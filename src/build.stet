@@ -55,10 +55,10 @@ pub fn build(source: Firmware, chip: Chip, max_words: WordCount) -> Build
   statements = source.statements
   sizes = source.variables.map(variable => variable.size)
   start = packing.pack(chip, sizes)
-  banks = placement.improve(source, chip, start)
-  places = layout.lay_out(chip, sizes, banks) else panic("the banks were chosen to fit")
+  homes = placement.improve(source, chip, start)
+  places = layout.lay_out(chip, sizes, homes) else panic("the banks were chosen to fit")
 
-  chosen = switches.where_needed(statements, banks)
+  chosen = switches.where_needed(statements, homes)
   words = emit.count_words(statements, chosen)
   if words > max_words { fail TooLong { words } }
 
@@ -68,7 +68,7 @@ pub fn build(source: Firmware, chip: Chip, max_words: WordCount) -> Build
   evidence = safety.find_evidence(assembly.code)
   if not safety.is_safe(program, evidence) { panic("an access may have the wrong bank selected") }
 
-  naive = cost_of(statements, switches.for_every_access(statements, banks))
+  naive = cost_of(statements, switches.for_every_access(statements, homes))
   unplanned = packing.in_declared_order(chip, sizes)
     .map(declared => cost_of(statements, switches.where_needed(statements, declared)))
   Build { program, evidence, naive, unplanned, nesting: nesting.analyze(assembly.code) }

@@ -1,5 +1,5 @@
 // Finds some way to fit the variables into the banks, with no thought for switches.
-import ./isa { Bank, BankSize, Chip }
+import ./isa { Bank, BankSize, Chip, Home }
 
 pub type NoRoom = too_many_bytes | too_large(variable: Size) | no_arrangement | gave_up
 
@@ -7,9 +7,9 @@ pub type NoRoom = too_many_bytes | too_large(variable: Size) | no_arrangement | 
 const max_search_steps = 1_000_000_000
 
 // Puts each variable in the first bank that has room, as a tool that doesn't plan ahead would.
-pub fn in_declared_order(chip: Chip, sizes: [BankSize]) -> List<Bank>? {
+pub fn in_declared_order(chip: Chip, sizes: [BankSize]) -> List<Home>? {
   banks = first_fit(chip, sizes, [])
-  if banks.size == sizes.size { banks } else { none }
+  if banks.size == sizes.size { banks.map(bank => some(bank)) } else { none }
 }
 
 // Extends the banks of the first few variables, and stops at a variable that has no room.
@@ -24,7 +24,7 @@ fn first_fit(chip: Chip, sizes: [BankSize], take placed: List<Bank>) -> List<Ban
 }
 
 // Returns a bank for each variable. Only `gave_up` leaves it open whether they could fit.
-pub fn pack(chip: Chip, sizes: [BankSize], max_steps: Size = max_search_steps) -> List<Bank>
+pub fn pack(chip: Chip, sizes: [BankSize], max_steps: Size = max_search_steps) -> List<Home>
     fails NoRoom {
   claim if succeeds and in_declared_order(chip, sizes) is some(declared) { result == declared }
 
@@ -33,7 +33,7 @@ pub fn pack(chip: Chip, sizes: [BankSize], max_steps: Size = max_search_steps) -
   if in_declared_order(chip, sizes) is some(banks) { return banks }
 
   order = List.filled_by(sizes.size, i => i).sorted_by(i => -sizes[i])
-  var banks = List.filled(sizes.size, Bank(0))
+  var banks: List<Home> = List.filled(sizes.size, none)
   for rank, bank in pack_sorted(chip, order.map(i => sizes[i]), max_steps) {
     banks[order[rank]] = bank
   }

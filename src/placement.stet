@@ -7,30 +7,42 @@ import ./affinity { Affinity }
 import ./annealing
 import ./emit
 import ./firmware { Firmware }
-import ./isa { Bank, Chip }
+import ./isa { Bank, Chip, Home }
 import ./switches
 
 const tries = 4
 
-// `start` has a bank for each variable, and fits the chip. The result fits too, never makes longer
-// code, and is the same on every run.
-pub fn improve(source: Firmware, chip: Chip, start: [Bank]) -> List<Bank> {
+// `start` has a home for each variable, and fits the chip. The result fits too, shares the same
+// variables, never makes longer code, and is the same on every run.
+pub fn improve(source: Firmware, chip: Chip, start: [Home]) -> List<Home> {
   claim count_words(source, result) <= count_words(source, start)
 
-  ties = Affinity.new(source, chip, switches.find_demands(source))
+  ties = Affinity.new(source, chip.without_shared(), start)
   var rng = random.new(0), best = copy start
   for _ in 0..tries {
-    grown = ties.grow_banks(edit rng) else (copy best + [0])
-    banks = with_reset_in_bank_0(annealing.anneal(ties, grown, edit rng))
-    if count_words(source, banks) < count_words(source, best) { best = banks }
+    grown = ties.grow_banks(edit rng) else (best.filter_map(home => home) + [0])
+    homes = with_banks(start, with_reset_in_bank_0(annealing.anneal(ties, grown, edit rng)))
+    if count_words(source, homes) < count_words(source, best) { best = homes }
   }
 
   best
 }
 
-// Returns the size of the code if the variables are in these banks.
-pub fn count_words(source: Firmware, banks: [Bank]) -> Size {
-  emit.count_words(source.statements, switches.where_needed(source.statements, banks))
+// Returns the size of the code if the variables have these homes.
+pub fn count_words(source: Firmware, homes: [Home]) -> Size {
+  emit.count_words(source.statements, switches.where_needed(source.statements, homes))
+}
+
+// Gives `banks`, in order, to the variables that aren't shared.
+fn with_banks(take homes: List<Home>, banks: [Bank]) -> List<Home> {
+  var placed = homes, used = 0
+  for edit home in placed {
+    if home is none { continue }
+    home = banks[used]
+    used += 1
+  }
+
+  placed
 }
 
 // Drops the last variable, which stands for reset, and swaps its bank's number with 0.

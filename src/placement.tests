@@ -70,7 +70,10 @@ fn fewest_words(source: Firmware, chip: Chip) -> Size? {
   List
     .filled_by(
       chip.banks.pow(sizes.size),
-      choice => List.filled_by(sizes.size, i => Bank(choice / chip.banks.pow(i) % chip.banks)),
+      choice => List.filled_by(
+        sizes.size,
+        i => some(Bank(choice / chip.banks.pow(i) % chip.banks)),
+      ),
     )
     .filter(banks => layout.lay_out(chip, sizes, banks) is not none)
     .map(banks => count_words(source, banks))
@@ -89,6 +92,6 @@ test "arrays that only fit apart from those they're used with are still placed" 
   source = firmware.parse("{arrays}inc a\ninc b\ninc a\ninc b\ninc c\ninc d\ninc e\ninc f\nhalt")
   chip = Chip { banks: 2, bank_size: 10 }
   var rng = random.new(0)
-  expect Affinity.new(source, chip, switches.find_demands(source)).grow_banks(edit rng) is none
+  expect Affinity.new(source, chip, [0, 0, 0, 0, 0, 0]).grow_banks(edit rng) is none
   expect sizes_before_and_after(source, chip).1 == fewest_words(source, chip)
 }

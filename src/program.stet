@@ -22,8 +22,8 @@ pub spec fn Program.is_faithful(self) -> Bool {
 }
 
 // Whether the word at `address`, run with `bank` selected, reaches the very byte that its statement
-// names. That's true of any word that uses no memory, so it's `is_faithful` that says no access
-// was dropped.
+// names. Any bank will do for a shared variable. It's true of any word that uses no memory, so it's
+// `is_faithful` that says no access was dropped.
 pub fn Program.accesses_rightly(self, address: Size, bank: Int) -> Bool {
   instruction = @image.code.get(address) else return false
   cell = instruction.cell() else return true
@@ -32,7 +32,7 @@ pub fn Program.accesses_rightly(self, address: Size, bank: Int) -> Bool {
   named = statement.instruction.cell() else return false
   variable = statement.variable else return false
   place = @places.get(variable) else return false
-  bank == place.bank
+  (place.bank is none or place.bank == bank)
     and cell.offset == place.start + named.offset
     and cell.offset < place.end
     and cell.is_indexed == named.is_indexed

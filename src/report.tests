@@ -1,7 +1,7 @@
 import ./emit
 import ./firmware { Firmware }
 import ./image
-import ./isa { Bank, Chip }
+import ./isa { Bank, Chip, Home }
 import ./layout
 import ./samples
 import ./switches
@@ -53,15 +53,15 @@ fn reported(text: Str, title: Str) -> (Int, Int)? {
 }
 
 // Makes the code, and counts its switches and its words.
-fn measured(source: Firmware, chip: Chip, banks: [Bank], chosen: [Bank?]) -> (Int, Int) {
+fn measured(source: Firmware, chip: Chip, banks: [Home], chosen: [Bank?]) -> (Int, Int) {
   sizes = source.variables.map(variable => variable.size)
   places = layout.lay_out(chip, sizes, banks) else panic("the banks fit")
   code = emit.emit(source.statements, places, chosen).code
   (code.count(word => word is :select(_)), code.size)
 }
 
-fn declared_banks(source: Firmware, chip: Chip) -> List<Bank>? {
-  var used = List.filled(chip.banks, 0), banks = List<Bank>()
+fn declared_banks(source: Firmware, chip: Chip) -> List<Home>? {
+  var used = List.filled(chip.banks, 0), banks = List<Home>()
   for variable in source.variables {
     bank = try used.find_where(bytes => bytes + variable.size <= chip.bank_size)
     used[bank] += variable.size

@@ -1,6 +1,7 @@
-// The last check of a build: every access has its variable's bank selected, whichever path leads
-// there. It reads the finished code, and trusts none of the passes that made it. The analysis only
-// proposes evidence, and `no_run_uses_a_wrong_bank` proves that evidence which passes is enough.
+// The last check of a build: every access has its variable's bank selected, unless that's shared,
+// whichever path leads there. It reads the finished code, and trusts none of the passes that made
+// it. The analysis only proposes evidence, and `no_run_uses_a_wrong_bank` proves that evidence
+// which passes is enough.
 import bitset { BitSet }
 import ./flow
 import ./isa { Bank, Instruction, max_banks }

@@ -95,7 +95,7 @@ spec fn has_same_bytes(built: Program, written: SpecMap<(Int, Int), u8>, memory:
 }
 
 spec fn position(chip: Chip, place: Place, element: Int) -> Int {
-  place.bank * chip.bank_size + place.start + element
+  (place.bank else 0) * chip.bank_size + place.start + element
 }
 
 // Runs a statement's switch if it has one, its own word, and the jump of a wide skip.
@@ -135,7 +135,8 @@ spec fn is_at_own_word(built: Program, state: State, mite: Machine) -> Bool {
     )
     and mite.pc == translation.own_address(built.image.code, built.starts[state.at])
     and if built.source.statements[state.at].variable is some(variable) {
-      variable < built.places.size and mite.bank == built.places[variable].bank
+      variable < built.places.size
+        and if built.places[variable].bank is some(bank) { mite.bank == bank }
     }
 }
 

@@ -2,11 +2,11 @@
 //
 // Once a demand has been met, its variable's bank is selected, with or without a switch. So which
 // bank is selected at any point depends only on which demand came last, and that can be worked out
-// before any variable is placed.
+// before any variable is given a bank. An access to a shared variable makes no demand.
 import bitset { BitSet }
 import ./firmware { Firmware, Statement }
 import ./flow
-import ./isa { Bank }
+import ./isa { Bank, Home }
 
 // The bank of `variable` has to be selected when control reaches the statement `at`.
 pub data Demand {
@@ -16,9 +16,9 @@ pub data Demand {
   may_be_first: Bool,  // Whether the bank that reset selected can still be selected here.
 }
 
-// Returns one demand for each access, in order.
-pub fn find_demands(source: Firmware) -> List<Demand> {
-  marks = demanded_variables(source.statements)
+// Returns the demands in order. They only depend on which of `homes` are shared.
+pub fn find_demands(source: Firmware, homes: [Home]) -> List<Demand> {
+  marks = demanded_variables(source.statements, homes)
   reset = source.variables.size
   code = source.statements.map(statement => statement.instruction)
   arriving = flow.analyze(code, marks, reset, reset + 1).arriving
@@ -35,8 +35,8 @@ pub fn find_demands(source: Firmware) -> List<Demand> {
 }
 
 // Returns, for each statement, the variable whose bank it demands. If the only way to an access is
-// through skips that use no memory, the first of them makes its demand, so that none is widened.
-fn demanded_variables(statements: [Statement]) -> List<Size?> {
+// through skips that need no bank, the first of them makes its demand, so that none is widened.
+fn demanded_variables(statements: [Statement], homes: [Home]) -> List<Size?> {
   var is_target = List.filled(statements.size, false)
   for statement in statements {
     if statement.instruction is :jump(target) | :call(target) { is_target[target] = true }
@@ -44,23 +44,26 @@ fn demanded_variables(statements: [Statement]) -> List<Size?> {
 
   var demanded: List<Size?> = List.filled(statements.size, none)
   for at, statement in statements {
-    variable = statement.variable else continue
+    if bank_needed(statement, homes) is none { continue }
     first = at - firmware.skips_before(statements, at)
-    can_move = statements[first..at].all(skip => skip.variable is none)
+    can_move = statements[first..at].all(skip => bank_needed(skip, homes) is none)
       and not is_target[first + 1..at + 1].has(true)
-    demanded[if can_move { first } else { at }] = variable
+    demanded[if can_move { first } else { at }] = statement.variable
   }
 
   demanded
 }
 
+// Returns none if the statement uses no memory, or a shared variable.
+pub fn bank_needed(statement: Statement, homes: [Home]) -> Bank? { homes[try statement.variable] }
+
 // Returns, for each statement, the bank to select just before it, unless that's certain already.
-pub fn where_needed(statements: [Statement], banks: [Bank]) -> List<Bank?> {
+pub fn where_needed(statements: [Statement], homes: [Home]) -> List<Bank?> {
   claim every switch in result {
-    if switch is some(bank) { banks.has(bank) }
+    if switch is some(bank) { homes.has(bank) }
   }
 
-  var switches = for_every_access(statements, banks)
+  var switches = for_every_access(statements, homes)
   marks = switches.map(switch => switch.map(bank => Size(bank)))
   code = statements.map(statement => statement.instruction)
   for at, selected in flow.analyze(code, marks, 0, isa.max_banks).arriving {
@@ -71,10 +74,10 @@ pub fn where_needed(statements: [Statement], banks: [Bank]) -> List<Bank?> {
 }
 
 // Returns, for each statement, the bank that it demands.
-pub fn for_every_access(statements: [Statement], banks: [Bank]) -> List<Bank?> {
+pub fn for_every_access(statements: [Statement], homes: [Home]) -> List<Bank?> {
   claim every switch in result {
-    if switch is some(bank) { banks.has(bank) }
+    if switch is some(bank) { homes.has(bank) }
   }
 
-  demanded_variables(statements).map(demanded => demanded.map(variable => banks[variable]))
+  demanded_variables(statements, homes).map(variable => homes[try variable])
 }
