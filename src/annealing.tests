@@ -4,7 +4,7 @@ import ./packing
 
 test "the running totals stay true, and no bank stays overfull" (seed: u64) {
   source = firmware.parse(model.random_source(seed, true))
-  start = packing.pack(small_chip, source.variables.map(variable => variable.size))
+  start = packing.pack(small_chip, source.variables)
   ties = Affinity.new(source, small_chip, start)
   if ties.groups.is_empty() { return }
 

@@ -2,7 +2,7 @@
 import ./emit
 import ./firmware { Firmware, Statement }
 import ./image { Image }
-import ./isa { Bank, Chip }
+import ./isa { Bank, Chip, Home }
 import ./layout
 import ./nesting { Nesting }
 import ./packing
@@ -21,7 +21,7 @@ pub data Cost { switches: Size, words: Size }
 pub data Build {
   program: Program,
   evidence: List<Evidence>,
-  naive: Cost,       // With a switch for every access.
+  naive: Cost,       // With a switch for every access, as if no variable were shared.
   unplanned: Cost?,  // With only the switches needed, if the variables fit in their declared order.
   nesting: Nesting,
 }
@@ -39,6 +39,12 @@ pub fn build(source: Firmware, chip: Chip, max_words: WordCount) -> Build
     layout.is_sound(chip, source.variables.map(variable => variable.size), result.program.places)
   }
 
+  claim if succeeds {
+    every i, variable in source.variables {
+      if variable.is_marked { result.program.places[i].bank is none }
+    }
+  }
+
   claim if succeeds { result.program.image.code.size <= max_words }
   claim if succeeds and result.unplanned is some(cost) {
     result.program.image.code.size <= cost.words
@@ -54,9 +60,12 @@ pub fn build(source: Firmware, chip: Chip, max_words: WordCount) -> Build
 
   statements = source.statements
   sizes = source.variables.map(variable => variable.size)
-  start = packing.pack(chip, sizes)
+  start = packing.pack(chip, source.variables)
   homes = placement.improve(source, chip, start)
-  places = layout.lay_out(chip, sizes, homes) else panic("the banks were chosen to fit")
+  places = layout.lay_out(chip, sizes, homes) else panic("the homes were chosen to fit")
+  for i, variable in source.variables {
+    if variable.is_marked and homes[i] is not none { panic("a marked variable wasn't shared") }
+  }
 
   chosen = switches.where_needed(statements, homes)
   words = emit.count_words(statements, chosen)
@@ -68,8 +77,9 @@ pub fn build(source: Firmware, chip: Chip, max_words: WordCount) -> Build
   evidence = safety.find_evidence(assembly.code)
   if not safety.is_safe(program, evidence) { panic("an access may have the wrong bank selected") }
 
-  naive = cost_of(statements, switches.for_every_access(statements, homes))
-  unplanned = packing.in_declared_order(chip, sizes)
+  none_shared: List<Home> = List.filled(sizes.size, 0)
+  naive = cost_of(statements, switches.for_every_access(statements, none_shared))
+  unplanned = packing.in_declared_order(chip, source.variables)
     .map(declared => cost_of(statements, switches.where_needed(statements, declared)))
   Build { program, evidence, naive, unplanned, nesting: nesting.analyze(assembly.code) }
 }

@@ -1,8 +1,8 @@
 // Firmware whose variables haven't been placed, and the parser of its text.
 import ./isa { Address, BankSize, Cell, Compute, Instruction, Operand, Test, Update }
 
-// A variable is an array, and most have one byte.
-pub data Variable { name: Text, size: BankSize }
+// A variable is an array, and most have one byte. One that's marked has to be shared.
+pub data Variable { name: Text, size: BankSize, is_marked: Bool = false, line: Size }
 
 // The instruction's offset counts from the start of `variable`, which is a position in
 // Firmware.variables, and its target is a position in Firmware.statements.
@@ -127,11 +127,17 @@ fn Parser.declare_names(edit self, words: [Str], position: Size) -> [Str] fails 
   match words {
     ["const", name, "=", value] => @declare(name, :constant(@byte(value)))
     ["const", ..] => fail @mistake("expected const NAME = VALUE")
-    ["var", word] => {
+    ["var", word] | ["var", word, "shared"] => {
       (name, subscript) = @split_subscript(word)
       size = if subscript is some(text) { @number(text) } else { 1 }
       checked_size = BankSize.of(size) else fail @mistake("an array has 1 to 256 bytes")
-      @variables.push(Variable { name, size: checked_size })
+      @variables.push(Variable {
+        name,
+        size: checked_size,
+        is_marked: words.size == 3,
+        line: @line,
+      })
+
       @declare(name, :variable(@variables.size - 1))
     }
     ["var", ..] => fail @mistake("expected var NAME or var NAME[SIZE]")

@@ -21,7 +21,7 @@ test "every kind of line" {
 
   firmware = parse(source)
   expect firmware.variables
-    == [Variable { name: "log", size: 3 }, Variable { name: "later", size: 1 }]
+    == [Variable { name: "log", size: 3, line: 4 }, Variable { name: "later", size: 1, line: 15 }]
   expect firmware.statements == [
     Statement { line: 5, instruction: :compute(:load, :literal(';')) },
     Statement { line: 6, instruction: :skip(:less, :memory(Cell { offset: 0 })), variable: 1 },
@@ -37,6 +37,20 @@ test "every kind of line" {
     Statement { line: 13, instruction: :compute(:add, :literal(' ')) },
     Statement { line: 14, instruction: :jump(0) },
   ]
+}
+
+test "a variable can be marked as shared, and that can still be a name" {
+  expect parse("var a shared\nvar log[4] shared ; a comment\nvar shared\nhalt").variables == [
+    Variable { name: "a", size: 1, is_marked: true, line: 1 },
+    Variable { name: "log", size: 4, is_marked: true, line: 2 },
+    Variable { name: "shared", size: 1, line: 3 },
+  ]
+
+  expect parse("var shared shared\ninc shared\nhalt").variables[0].is_marked
+  expect parse("const shared = 2\nvar a[shared] shared\nhalt").variables[0].size == 2
+  expect complaint("shared: jump shared") == "none"
+  expect complaint(each("var shared a", "var a shared shared", "var a Shared"))
+    == "1: expected var NAME or var NAME[SIZE]"
 }
 
 fn complaint(source: [u8]) -> Text {

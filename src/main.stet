@@ -19,9 +19,10 @@ data BuildOptions {
   out: cli.File,                  // where to write the image
   banks: isa.BankCount = 4,       // the chip's banks of data memory
   bank_size: isa.BankSize = 32,   // the bytes in each bank
+  shared: isa.SharedSize = 0,     // how many of those, at the end, are the same in every bank
   words: build.WordCount = 1024,  // the chip's words of program memory
   listing: Bool,                  // also print each word of the code
-}
+} where shared < bank_size, "--shared must be less than --bank-size"
 
 data RunOptions {
   max_steps: Size?,  // give up after N instructions
@@ -50,6 +51,7 @@ fn build_image(file: cli.File, options: BuildOptions) {
   claim before build.build(source, chip, max_words) {
     chip.banks == options.banks
       and chip.bank_size == options.bank_size
+      and chip.shared == options.shared
       and max_words == options.words
       and any firmware.parse(_) returned parsed { source == parsed }
   }
@@ -73,14 +75,20 @@ fn build_image(file: cli.File, options: BuildOptions) {
     fail Refused { message: "the image would replace the firmware" }
   }
 
-  chip = Chip { banks: options.banks, bank_size: options.bank_size }
+  chip = Chip { banks: options.banks, bank_size: options.bank_size, shared: options.shared }
   built = build.build(source, chip, options.words) catch e {
     problem = match e {
       packing.NoRoom(reason) => explain(reason, source, chip)
       build.TooLong(code) => "the code needs {code.words} words, but the chip has {options.words}"
     }
 
-    fail Refused { message: "{file.path()}: {problem}" }
+    line = if e is packing.NoRoom(:marked_left_over(i)) {
+      ":{source.variables[i].line}"
+    } else {
+      ""
+    }
+
+    fail Refused { message: "{file.path()}{line}: {problem}" }
   }
 
   io.save(options.out.path(), image.encode(built.program.image))
@@ -98,6 +106,11 @@ fn build_image(file: cli.File, options: BuildOptions) {
 fn explain(reason: packing.NoRoom, source: Firmware, chip: Chip) -> Text {
   memory = "{chip.banks} banks of {chip.bank_size}"
   match reason {
+    :marked_left_over(position) => {
+      bytes = packing.marked_bytes(source.variables[..position + 1]).with_noun("byte", "bytes")
+      name = source.variables[position].name
+      "with `{name}`, the variables marked shared need {bytes}, but the chip shares {chip.shared}"
+    }
     :too_many_bytes => {
       bytes = source.variables.sum(variable => Int(variable.size))
       "the variables need {bytes} bytes, but the chip has {memory}"

@@ -233,3 +233,88 @@ test "the warning has the path as it was given, and the source's lines" with sce
       == warning(path, "7, 7, 7, 7, 7, 7, 7, 7, 7")
   })
 }
+
+const tasks_code = """
+  inc heat\ntop: in\nstore key\ninc heat\ninc heat\nload heat\nadd key\nstore limit\nsub heat\nout
+  load limit\nadd heat\ninc fan\nload key\nadd fan\nstore speed\ninc speed\nload speed\nout
+  jump top
+  """
+
+test "a marked variable is shared, though another would save more" with scenarios {
+  with_tool(() => {
+    source = "var heat\nvar fan\nvar key\nvar limit\nvar speed shared\n{tasks_code}"
+    expect build_source(source, "--banks 2 --bank-size 3 --shared 1").stdout == """
+      bank 0  2/2 bytes  heat limit
+      bank 1  2/2 bytes  fan key
+      shared  1/1 bytes  speed
+
+                                   switches  words
+      a switch for every access          16     36
+      variables in declared order         8     28
+      this build                          5     25
+
+      saved 11 of 36 words (30.6%)
+
+      """
+
+    expect run_command("run a.bin", input: "Aa") == CommandResult { stdout: "ACad" }
+  })
+}
+
+test "a switch goes before a skip that reads a shared variable" with scenarios {
+  with_tool(() => {
+    variables = "var a\nvar b\nvar ready shared\nvar shared shared\n"
+    source = "{variables}inc a\nskipz ready\ninc b\nskipz b\ninc shared\nhalt\n"
+    expect build_source(source, "--banks 2 --bank-size 3 --shared 2 --listing").stdout == """
+      000  d100  inc [0]    ; line 5, a
+      001  1001  bank 1     ; line 6
+      002  9601  skipz [1]  ; line 6, ready
+      003  d100  inc [0]    ; line 7, b
+      004  9600  skipz [0]  ; line 8, b
+      005  d102  inc [2]    ; line 9, shared
+      006  0000  halt       ; line 10
+
+      bank 0  1/1 bytes  a
+      bank 1  1/1 bytes  b
+      shared  2/2 bytes  ready shared
+
+                                   switches  words
+      a switch for every access           5     13
+      variables in declared order         1      7
+      this build                          1      7
+
+      saved 6 of 13 words (46.2%)
+
+      """
+  })
+}
+
+test "marked variables that don't fit are refused at the first one's line" with scenarios {
+  with_tool(() => {
+    source = "var a shared\nvar b\nvar log[2] shared\nvar c shared\ninc a\nhalt\n"
+    expect build_source(source, "--banks 2 --bank-size 8 --shared 2") == refusal(
+      1,
+      "a.mite:3: with `log`, the variables marked shared need 3 bytes, but the chip shares 2",
+    )
+
+    expect build_source(source) == refusal(
+      1,
+      "a.mite:1: with `a`, the variables marked shared need 1 byte, but the chip shares 0",
+    )
+
+    expect read_file("a.bin") is none
+  })
+}
+
+test "--shared goes from 0 to one less than --bank-size" with scenarios {
+  with_tool(() => {
+    for good in ["0", "31", "255 --bank-size 256"] {
+      expect build_source("halt", "--shared {good}").exit_code == 0
+    }
+
+    for bad in ["4 --banks 2 --bank-size 4", "32", "256 --bank-size 256", "-1", "some"] {
+      refused = build_source("halt", "--shared {bad}")
+      expect refused.exit_code == 2 and refused.stdout == "" and refused.stderr.contains("--shared")
+    }
+  })
+}

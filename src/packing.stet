@@ -1,15 +1,39 @@
 // Finds some way to fit the variables into the banks, with no thought for switches.
+import ./firmware { Variable }
 import ./isa { Bank, BankSize, Chip, Home }
 
-pub type NoRoom = too_many_bytes | too_large(variable: Size) | no_arrangement | gave_up
+pub type NoRoom =
+  | marked_left_over(variable: Size)  // The first marked variable that doesn't fit.
+  | too_large(variable: Size)
+  | too_many_bytes
+  | no_arrangement
+  | gave_up
 
 // Enough for about a second. Bin packing is NP-hard, so without a limit a build could hang.
 const max_search_steps = 1_000_000_000
 
-// Puts each variable in the first bank that has room, as a tool that doesn't plan ahead would.
-pub fn in_declared_order(chip: Chip, sizes: [BankSize]) -> List<Home>? {
-  banks = first_fit(chip, sizes, [])
-  if banks.size == sizes.size { banks.map(bank => some(bank)) } else { none }
+// Shares the marked variables, and puts each of the others in the first bank that has room, as a
+// tool that doesn't plan ahead would.
+pub fn in_declared_order(chip: Chip, variables: [Variable]) -> List<Home>? {
+  unmarked = find_unmarked(variables)
+  banks = first_fit(chip.without_shared(), unmarked.map(i => variables[i].size), [])
+  if banks.size < unmarked.size or marked_bytes(variables) > chip.shared { return none }
+  homes_of(variables.size, unmarked, banks)
+}
+
+pub fn marked_bytes(variables: [Variable]) -> Size {
+  variables.sum(variable => if variable.is_marked { Int(variable.size) } else { 0 })
+}
+
+fn find_unmarked(variables: [Variable]) -> List<Size> {
+  List.filled_by(variables.size, i => Size(i)).filter(i => not variables[i].is_marked)
+}
+
+// The variables at `positions` are in `banks`, and the others are shared.
+fn homes_of(count: Size, positions: [Size], banks: [Bank]) -> List<Home> {
+  var homes: List<Home> = List.filled(count, none)
+  for i, bank in banks { homes[positions[i]] = bank }
+  homes
 }
 
 // Extends the banks of the first few variables, and stops at a variable that has no room.
@@ -23,22 +47,33 @@ fn first_fit(chip: Chip, sizes: [BankSize], take placed: List<Bank>) -> List<Ban
   banks
 }
 
-// Returns a bank for each variable. Only `gave_up` leaves it open whether they could fit.
-pub fn pack(chip: Chip, sizes: [BankSize], max_steps: Size = max_search_steps) -> List<Home>
+// Returns a home for each variable. Only `gave_up` leaves it open whether they could fit.
+pub fn pack(chip: Chip, variables: [Variable], max_steps: Size = max_search_steps) -> List<Home>
     fails NoRoom {
-  claim if succeeds and in_declared_order(chip, sizes) is some(declared) { result == declared }
+  claim if succeeds and in_declared_order(chip, variables) is some(declared) { result == declared }
 
-  if sizes.find_where(size => size > chip.bank_size) is some(variable) { fail :too_large(variable) }
-  if spare_bytes_of(chip, sizes) < 0 { fail :too_many_bytes }
-  if in_declared_order(chip, sizes) is some(banks) { return banks }
-
-  order = List.filled_by(sizes.size, i => i).sorted_by(i => -sizes[i])
-  var banks: List<Home> = List.filled(sizes.size, none)
-  for rank, bank in pack_sorted(chip, order.map(i => sizes[i]), max_steps) {
-    banks[order[rank]] = bank
+  if in_declared_order(chip, variables) is some(homes) { return homes }
+  rest = without_marked(chip, variables).without_shared()
+  if variables.find_where(it => not it.is_marked and it.size > rest.bank_size) is some(variable) {
+    fail :too_large(variable)
   }
 
-  banks
+  order = find_unmarked(variables).sorted_by(i => -variables[i].size)
+  sizes = order.map(i => variables[i].size)
+  if spare_bytes_of(rest, sizes) < 0 { fail :too_many_bytes }
+  homes_of(variables.size, order, pack_sorted(rest, sizes, max_steps))
+}
+
+// Returns the memory that the marked variables leave for the others.
+fn without_marked(chip: Chip, variables: [Variable]) -> Chip fails NoRoom {
+  var left = chip.shared
+  for i, variable in variables {
+    if not variable.is_marked { continue }
+    if variable.size > left { fail :marked_left_over(i) }
+    left -= variable.size
+  }
+
+  Chip { banks: chip.banks, bank_size: chip.own_size() + left, shared: left }
 }
 
 // Small variables can be arranged in so many ways that they'd swamp the search. So it's only given

@@ -6,7 +6,7 @@ import ./packing
 // Returns the size of the code in the order of declaration, and after placement.
 fn sizes_before_and_after(source: Firmware, chip: Chip) -> (Size, Size) {
   sizes = source.variables.map(variable => variable.size)
-  start = packing.pack(chip, sizes)
+  start = packing.pack(chip, source.variables)
   banks = improve(source, chip, start)
   expect layout.lay_out(chip, sizes, banks) is not none
   (count_words(source, start), count_words(source, banks))

@@ -1,7 +1,7 @@
 // What a build prints.
 import unicode
 import ./build { Build, Cost }
-import ./isa
+import ./isa { Home }
 import ./machine
 import ./program { Program }
 
@@ -9,19 +9,21 @@ pub fn summary(built: Build) -> Text { "{bank_usage(built.program)}\n{savings(bu
 
 fn bank_usage(program: Program) -> Text {
   chip = program.image.chip
-  var rows = List<List<Text>>()
-  for bank in 0..chip.banks {
-    var names = List<Text>(), used = 0
-    for i, variable in program.source.variables {
-      if program.places[i].bank != bank { continue }
-      names.push(if variable.size > 1 { "{variable.name}[{variable.size}]" } else { variable.name })
-      used += variable.size
-    }
+  var rows =
+    List.filled_by(chip.banks, bank => usage(program, "bank {bank}", bank, chip.own_size()))
+  if chip.shared > 0 { rows.push(usage(program, "shared", none, chip.shared)) }
+  unicode.format_table(rows, [:left, :right, :left])
+}
 
-    rows.push(["bank {bank}", "{used}/{chip.bank_size} bytes", names.join(" ")])
+fn usage(program: Program, title: Str, home: Home, bytes: Size) -> List<Text> {
+  var names = List<Text>(), used = 0
+  for i, variable in program.source.variables {
+    if program.places[i].bank != home { continue }
+    names.push(if variable.size > 1 { "{variable.name}[{variable.size}]" } else { variable.name })
+    used += variable.size
   }
 
-  unicode.format_table(rows, [:left, :right, :left])
+  [title, "{used}/{bytes} bytes", names.join(" ")]
 }
 
 fn savings(built: Build) -> Text {

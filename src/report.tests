@@ -129,3 +129,10 @@ test "a listing shows the words that were added" {
 
     """
 }
+
+test "the shared bytes get a row even if it's empty, and a bank's row leaves them out" {
+  built =
+    build.build(firmware.parse("var a\nhalt"), Chip { banks: 2, bank_size: 12, shared: 10 }, 9)
+  expect summary(built)
+    .starts_with("bank 0   1/2 bytes  a\nbank 1   0/2 bytes\nshared  0/10 bytes\n\n")
+}
