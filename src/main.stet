@@ -104,7 +104,13 @@ fn build_image(file: cli.File, options: BuildOptions) {
 }
 
 fn explain(reason: packing.NoRoom, source: Firmware, chip: Chip) -> Text {
-  memory = "{chip.banks} banks of {chip.bank_size}"
+  bank = if chip.shared == 0 {
+    "{chip.bank_size}"
+  } else {
+    "{chip.own_size().with_noun("own byte", "own bytes")} plus {chip.shared} shared"
+  }
+
+  memory = "{chip.banks} banks of {bank}"
   match reason {
     :marked_left_over(position) => {
       bytes = packing.marked_bytes(source.variables[..position + 1]).with_noun("byte", "bytes")
@@ -117,7 +123,9 @@ fn explain(reason: packing.NoRoom, source: Firmware, chip: Chip) -> Text {
     }
     :too_large(position) => {
       variable = source.variables[position]
-      "`{variable.name}` needs {variable.size} bytes, but a bank has {chip.bank_size}"
+      marked = packing.marked_bytes(source.variables)
+      taken = if marked > 0 { ", of which marked variables take {marked}" } else { "" }
+      "`{variable.name}` needs {variable.size} bytes, but a bank has {bank}{taken}"
     }
     :no_arrangement => "the arrays can't fit in {memory} bytes unless one straddles two"
     :gave_up => "gave up on fitting the arrays in {memory} bytes, though there may be a way"

@@ -318,3 +318,46 @@ test "--shared goes from 0 to one less than --bank-size" with scenarios {
     }
   })
 }
+
+test "an array that's too large for a bank's own bytes can be shared" with scenarios {
+  with_tool(() => {
+    code = "index 2\ninc a[1]\ninc log[x]\ninc a\ninc b[1]\ninc log\ninc b\nhalt\n"
+    source = "var a[2]\nvar log[3]\nvar b[2]\n{code}"
+    expect build_source(source, "--banks 2 --bank-size 5 --shared 3").stdout == """
+      bank 0  2/2 bytes  a[2]
+      bank 1  2/2 bytes  b[2]
+      shared  3/3 bytes  log[3]
+
+                                 switches  words
+      a switch for every access         6     14
+      this build                        1      9
+
+      saved 5 of 14 words (35.7%)
+
+      """
+  })
+}
+
+test "a refusal for lack of room gives the own and the shared bytes separately" with scenarios {
+  with_tool(() => {
+    bank = "2 own bytes plus 2 shared"
+    expect build_source("var log[3]\ninc log\nhalt\n", "--banks 2 --bank-size 4 --shared 2")
+      == refusal(1, "a.mite: `log` needs 3 bytes, but a bank has {bank}")
+    expect build_source(
+      "var a[2]\nvar b[2]\nvar c[2]\nvar d\nhalt",
+      "--banks 2 --bank-size 4 --shared 2",
+    ) == refusal(1, "a.mite: the variables need 7 bytes, but the chip has 2 banks of {bank}")
+
+    chip = "--banks 2 --bank-size 5 --shared 4"
+    roomy = "1 own byte plus 4 shared"
+    expect build_source("var log[4]\nvar a shared\nhalt", chip) == refusal(
+      1,
+      "a.mite: `log` needs 4 bytes, but a bank has {roomy}, of which marked variables take 1",
+    )
+
+    expect build_source("var a[3]\nvar b[2]\nhalt", chip) == refusal(
+      1,
+      "a.mite: the arrays can't fit in 2 banks of {roomy} bytes unless one straddles two",
+    )
+  })
+}

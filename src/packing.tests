@@ -96,3 +96,52 @@ test "the first marked variable that doesn't fit is named, whatever else is wron
   expect pack(Chip { ..chip, shared: 2 }, variables) fails :marked_left_over(2)
   expect pack(Chip { ..chip, shared: 3 }, variables) fails :marked_left_over(3)
 }
+
+// The search is rarely needed, so each seed tries many chips.
+test "with shared bytes too, variables are packed whenever they can be" (seed: u64) {
+  var rng = random.new(seed)
+  for _ in 0..20 {
+    (own, shared) = (rng.between(1, 16), rng.between(1, 24))
+    sharing = Chip { banks: rng.between(2, 3), bank_size: own + shared, shared }
+    var variables = List<Variable>(), sizes = List<BankSize>(), shared_room = shared
+    while sizes.size < 8 and spare_bytes_of(sharing, sizes) > 0 {
+      size =
+        BankSize(rng.between(1, min([own, shared][rng.below(2)], spare_bytes_of(sharing, sizes))))
+      is_marked = size <= shared_room and rng.chance(0.1)
+      if is_marked { shared_room -= size }
+      variables.push(Variable { name: "", size, is_marked, line: 1 })
+      sizes.push(size)
+    }
+
+    others = variables.filter(it => not it.is_marked).map(it => it.size)
+    if can_fit(others, List.filled(sharing.banks, own) + [shared_room]) {
+      homes = pack(sharing, variables)
+      expect layout.lay_out(sharing, sizes, homes) is not none
+      for i, variable in variables { expect homes[i] is none or not variable.is_marked }
+    } else {
+      expect pack(sharing, variables) fails :too_large(_) | :no_arrangement
+    }
+  }
+}
+
+test "a fit that needs a smaller array to be shared, and not the largest" {
+  expect pack(Chip { banks: 2, bank_size: 16, shared: 6 }, unmarked([6, 5, 5, 4, 3, 3]))
+    == [0, 1, 1, 0, none, none]
+  expect pack(Chip { banks: 2, bank_size: 15, shared: 5 }, unmarked([6, 5, 4, 4, 4, 2]))
+    == [0, none, 0, 1, 1, 1]
+}
+
+// The search may give up if arrays fill every byte, so the seeds are fixed. It did on the first of
+// them when it left the shared bytes for last.
+test "full banks and shared bytes that were cut into pieces are put back together" {
+  seeds: List<u64> = [12227558241492276846] + List.filled_by(20, i => u64(i))
+  var rng = random.new(seeds[each(0..seeds.size)]), sizes = List<BankSize>()
+  largest = Chip { banks: 8, bank_size: 256, shared: rng.between(6, 250) }
+  for bytes in List.filled(8, Int(largest.own_size())) + [largest.shared] {
+    (first, second) = (rng.between(bytes / 4, bytes * 2 / 5), rng.between(bytes / 4, bytes * 2 / 5))
+    sizes.extend([BankSize(first), BankSize(second), BankSize(bytes - first - second)])
+  }
+
+  rng.shuffle(edit sizes)
+  expect layout.lay_out(largest, sizes, pack(largest, unmarked(sizes))) is not none
+}
