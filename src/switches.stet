@@ -37,11 +37,7 @@ pub fn find_demands(source: Firmware, homes: [Home]) -> List<Demand> {
 // Returns, for each statement, the variable whose bank it demands. If the only way to an access is
 // through skips that need no bank, the first of them makes its demand, so that none is widened.
 fn demanded_variables(statements: [Statement], homes: [Home]) -> List<Size?> {
-  var is_target = List.filled(statements.size, false)
-  for statement in statements {
-    if statement.instruction is :jump(target) | :call(target) { is_target[target] = true }
-  }
-
+  is_target = find_targets(statements)
   var demanded: List<Size?> = List.filled(statements.size, none)
   for at, statement in statements {
     if bank_needed(statement, homes) is none { continue }
@@ -52,6 +48,16 @@ fn demanded_variables(statements: [Statement], homes: [Home]) -> List<Size?> {
   }
 
   demanded
+}
+
+// Returns, for each statement, whether a jump or a call lands on it.
+pub fn find_targets(statements: [Statement]) -> List<Bool> {
+  var is_target = List.filled(statements.size, false)
+  for statement in statements {
+    if statement.instruction is :jump(target) | :call(target) { is_target[target] = true }
+  }
+
+  is_target
 }
 
 // Returns none if the statement uses no memory, or a shared variable.
