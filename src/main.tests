@@ -240,6 +240,26 @@ const tasks_code = """
   jump top
   """
 
+test "the variable that saves the most is shared" with scenarios {
+  with_tool(() => {
+    source = "var heat\nvar fan\nvar key\nvar limit\nvar speed\n{tasks_code}"
+    expect build_source(source, "--banks 2 --bank-size 3 --shared 1").stdout == """
+      bank 0  2/2 bytes  heat limit
+      bank 1  2/2 bytes  fan speed
+      shared  1/1 bytes  key
+
+                                 switches  words
+      a switch for every access        16     36
+      this build                        2     22
+
+      saved 14 of 36 words (38.9%)
+
+      """
+
+    expect run_command("run a.bin", input: "Aa") == CommandResult { stdout: "ACad" }
+  })
+}
+
 test "a marked variable is shared, though another would save more" with scenarios {
   with_tool(() => {
     source = "var heat\nvar fan\nvar key\nvar limit\nvar speed shared\n{tasks_code}"

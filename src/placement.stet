@@ -1,4 +1,4 @@
-// Chooses the variables' banks so that the code is short.
+// Chooses the variables' homes so that the code is short.
 //
 // Finding the very best is hypergraph partitioning, which is NP-hard, so this takes the best of a
 // few good tries.
@@ -8,16 +8,32 @@ import ./annealing
 import ./emit
 import ./firmware { Firmware }
 import ./isa { Bank, Chip, Home }
+import ./packing
+import ./sharing
 import ./switches
 
 const tries = 4
 
-// `start` has a home for each variable, and fits the chip. The result fits too, shares the same
-// variables, never makes longer code, and is the same on every run.
+// `start` has a home for each variable, fits the chip and shares the marked variables. So does the
+// result, which never makes longer code, and is the same on every run.
 pub fn improve(source: Firmware, chip: Chip, start: [Home]) -> List<Home> {
   claim count_words(source, result) <= count_words(source, start)
 
-  ties = Affinity.new(source, chip.without_shared(), start)
+  // This is all that's done for a chip with no shared bytes, so having some can't cost words.
+  banked = improve_banks(source, chip.without_shared(), start)
+  if packing.marked_bytes(source.variables) == chip.shared { return banked }
+
+  // The banks were chosen around variables that may now be shared, so they're chosen again.
+  rough = sharing.anneal(source, chip, banked, :rough)
+  fine = sharing.anneal(source, chip, improve_banks(source, chip.without_shared(), rough), :fine)
+  if count_words(source, fine) < count_words(source, banked) { fine } else { banked }
+}
+
+// Leaves the shared variables where they are. `chip` has only the banks' own bytes.
+fn improve_banks(source: Firmware, chip: Chip, start: [Home]) -> List<Home> {
+  claim count_words(source, result) <= count_words(source, start)
+
+  ties = Affinity.new(source, chip, start)
   var rng = random.new(0), best = copy start
   for _ in 0..tries {
     grown = ties.grow_banks(edit rng) else (best.filter_map(home => home) + [0])

@@ -64,20 +64,12 @@ test "tasks that could have a bank each need no more switches than that, with ro
   expect sizes_before_and_after(source, chip).1 - source.statements.size <= chip.banks - 1
 }
 
-// Tries every bank for every variable.
-fn fewest_words(source: Firmware, chip: Chip) -> Size? {
-  sizes = source.variables.map(variable => variable.size)
-  List
-    .filled_by(
-      chip.banks.pow(sizes.size),
-      choice => List.filled_by(
-        sizes.size,
-        i => some(Bank(choice / chip.banks.pow(i) % chip.banks)),
-      ),
-    )
-    .filter(banks => layout.lay_out(chip, sizes, banks) is not none)
-    .map(banks => count_words(source, banks))
-    .min()
+// Tries every home for every variable, after the first few, which have the `chosen` ones.
+fn fewest_words(source: Firmware, chip: Chip, chosen: [Home] = []) -> Size? {
+  _ = try layout.lay_out(chip, source.variables[..chosen.size].map(it => it.size), chosen)
+  if chosen.size == source.variables.size { return count_words(source, chosen) }
+  homes = List.filled_by(chip.banks, bank => some(Bank(bank))) + [none]
+  homes.filter_map(home => fewest_words(source, chip, chosen + [home])).min()
 }
 
 // The search doesn't promise the best, so the seeds are fixed.
@@ -94,4 +86,63 @@ test "arrays that only fit apart from those they're used with are still placed" 
   var rng = random.new(0)
   expect Affinity.new(source, chip, [0, 0, 0, 0, 0, 0]).grow_banks(edit rng) is none
   expect sizes_before_and_after(source, chip).1 == fewest_words(source, chip)
+}
+
+// The search doesn't promise the best, so the seeds are fixed. The last two chips are full.
+test "with shared bytes too, no placement of small firmware is better" {
+  set_time_limit(120s)
+  source = firmware.parse(model.random_source(u64(each(0..12)), true))
+  (banks, own, shared) = each((3, 4, 1), (3, 3, 2), (2, 4, 2), (3, 2, 4))
+  chip = Chip { banks, bank_size: own + shared, shared }
+  expect sizes_before_and_after(source, chip).1 == fewest_words(source, chip)
+}
+
+fn shared_names(text: Str, chip: Chip) -> List<Text> {
+  source = firmware.parse(text)
+  var names = List<Text>()
+  for i, home in improve(source, chip, packing.pack(chip, source.variables)) {
+    if home is none { names.push(source.variables[i].name) }
+  }
+
+  names
+}
+
+test "the most used variable isn't shared if another saves more" {
+  first = "inc busy\ninc busy\ninc a\ninc busy\ninc flag\n".repeat(10)
+  second = "inc b\ninc c\ninc b\ninc flag\n".repeat(10)
+  text = "var busy\nvar a\nvar b\nvar c\nvar flag\n{first}{second}halt"
+  expect shared_names(text, Chip { banks: 2, bank_size: 3, shared: 1 }) == ["flag"]
+}
+
+// Each task's array fills a bank, and is too large to share.
+fn log_and_flags(log_trips: Size) -> Text {
+  var text = "var a[4]\nvar b[4]\nvar log[2]\nvar up\nvar down\n"
+  for task in ["a", "b"] {
+    text.add("inc log\ninc {task}\n".repeat(log_trips))
+    text.add("inc up\ninc {task}\ninc down\ninc {task}\n".repeat(20))
+  }
+
+  "{text}halt"
+}
+
+test "an array is shared, or else two flags, whichever saves more" {
+  chip = Chip { banks: 3, bank_size: 6, shared: 2 }
+  expect shared_names(log_and_flags(39), chip) == ["up", "down"]
+  expect shared_names(log_and_flags(41), chip) == ["log"]
+}
+
+// Sharing only some of the arguments would save nothing.
+test "the arguments of a routine that every task calls are all shared" {
+  set_time_limit(120s)
+  var variables = "var p\nvar q[2]\nvar r\n", code = ""
+  for task in 0..4 {
+    for i in 0..12 { variables.add("var v{task}_{i}\n") }
+    for i in 0..36 {
+      code.add("inc v{task}_{i * 5 % 12}\n{"call sum\n".repeat(Int(i % 6 == 0))}")
+    }
+  }
+
+  text = "{variables}{code}halt\nsum: load p\nadd q[1]\nstore r\nret"
+  chip = Chip { banks: 4, bank_size: each(16, 20), shared: 4 }
+  expect shared_names(text, chip) == ["p", "q", "r"]
 }

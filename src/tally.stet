@@ -103,6 +103,9 @@ fn find_rules(statements: [Statement]) -> List<Rule> {
   rules
 }
 
+// Whether the statement's run had a switch at the last `recount`.
+pub fn Tally.has_switch_near(self, at: Size) -> Bool { @run_words[@run_of[at]] > 0 }
+
 pub fn Tally.move(edit self, variable: Size, home: Home) {
   @homes[variable] = home
   for run in @runs_using[variable] { @stale_runs.add(run) }
