@@ -136,7 +136,8 @@ fn expect_just_the_needed_switches(built: Program) {
     if instruction is :select(bank) { expect banks.any(other => other != bank) }
     if instruction.cell() is none { continue }
     variable = built.source.statements[built.origins[address]].variable else panic("it's an access")
-    expect banks.all(bank => bank == built.places[variable].bank)
+    home = built.places[variable].bank else continue
+    expect banks.all(bank => bank == home)
   }
 }
 
@@ -149,6 +150,69 @@ test "no switch is missing or needless, with recursion or on any chip" (seed: u6
 test "nor in long firmware" {
   set_time_limit(120s)
   expect_just_the_needed_switches(built_from(samples.long(u64(each(8..12)))).program)
+}
+
+// A switch is for the first access from there on that isn't to a shared byte, with only skips and
+// their jumps in between.
+fn expect_no_switch_for_shared_bytes(built: Program) {
+  chip = built.image.chip
+  for address, instruction in built.image.code {
+    if instruction is not :select(_) { continue }
+    served = built.image.code[address + 1..].first_where(word => {
+      is_own = word.cell() is some(cell) and cell.offset < chip.bank_size - chip.shared
+      is_own or word is not :skip(_, _) | :jump(_)
+    })
+
+    expect served?.cell() is some(cell) and cell.offset < chip.bank_size - chip.shared
+  }
+}
+
+fn expect_a_right_build(sample: Sample, max_steps: Size) {
+  built = built_from(sample).program
+  expect_same_run(sample.text, built.image, sample.input, max_steps)
+  expect_just_the_needed_switches(built)
+  expect_no_switch_for_shared_bytes(built)
+
+  var next_shared = sample.chip.bank_size - sample.chip.shared
+  for i, variable in built.source.variables {
+    if built.places[i].bank is not none {
+      expect not variable.is_marked
+      continue
+    }
+
+    expect built.places[i].start == next_shared
+    next_shared += variable.size
+  }
+}
+
+test "with shared bytes, the image does what the firmware says, with just the needed switches" (
+  seed: u64,
+) {
+  set_time_limit(120s)
+  expect_a_right_build(samples.short_with_shared(seed), 1000)
+}
+
+test "so does tangled firmware with shared bytes" (seed: u64, has_recursion: Bool) {
+  set_time_limit(120s)
+  var rng = random.new(seed)
+  shared = rng.between(1, 6)
+  chip = Chip { banks: 3, bank_size: 3 + shared, shared }
+  text = model.random_source(seed, has_recursion)
+  expect_a_right_build(Sample { text, chip, input: List.filled_by(20, _ => u8(rng.below(4))) }, 500)
+}
+
+test "so does long firmware with shared bytes" {
+  set_time_limit(120s)
+  expect_a_right_build(samples.long_with_shared(u64(each(0..3))), 20_000)
+}
+
+test "firmware that just fits in its words still does with shared bytes added" (seed: u64) {
+  set_time_limit(120s)
+  source = firmware.parse(model.random_source(seed, true))
+  words = build(source, small_chip, isa.max_words).program.image.code.size
+  shared = Int(seed % 12) + 1
+  chip = Chip { banks: small_chip.banks, bank_size: small_chip.bank_size + shared, shared }
+  expect build(source, chip, words).program.image.code.size <= words
 }
 
 test "switches count against program memory" {

@@ -31,7 +31,7 @@ pub fn Interpreter.new(text: Text) -> Interpreter {
   var interpreter = Interpreter {}
   for line in text.lines() {
     var words = line.words().list()
-    if words is ["var", word] {
+    if words is ["var", word, ..] {
       (name, size) = split_subscript(word, "1")
       interpreter.memory[name] = List.filled(number(size), 0)
       continue

@@ -63,7 +63,12 @@ fn measured(source: Firmware, chip: Chip, banks: [Home], chosen: [Bank?]) -> (In
 fn declared_banks(source: Firmware, chip: Chip) -> List<Home>? {
   var used = List.filled(chip.banks, 0), banks = List<Home>()
   for variable in source.variables {
-    bank = try used.find_where(bytes => bytes + variable.size <= chip.bank_size)
+    if variable.is_marked {
+      banks.push(none)
+      continue
+    }
+
+    bank = try used.find_where(bytes => bytes + variable.size <= chip.bank_size - chip.shared)
     used[bank] += variable.size
     banks.push(bank)
   }
@@ -72,7 +77,15 @@ fn declared_banks(source: Firmware, chip: Chip) -> List<Home>? {
 }
 
 test "each count in the summary is that of real code" (seed: u64) {
-  sample = samples.short(seed)
+  expect_real_counts(samples.short(seed))
+}
+
+test "and so it is with shared bytes" (seed: u64) {
+  set_time_limit(120s)
+  expect_real_counts(samples.short_with_shared(seed))
+}
+
+fn expect_real_counts(sample: samples.Sample) {
   source = firmware.parse(sample.text)
   built = build.build(source, sample.chip, isa.max_words)
   text = summary(built)
@@ -82,7 +95,8 @@ test "each count in the summary is that of real code" (seed: u64) {
   expect reported(text, "this build") == (words.count(byte => byte == 0x10), words.size)
 
   banks = built.program.places.map(place => place.bank)
-  every_access = switches.for_every_access(source.statements, banks)
+  none_shared = banks.map(home => some(Bank(home else 0)))
+  every_access = switches.for_every_access(source.statements, none_shared)
   naive = measured(source, sample.chip, banks, every_access)
   expect naive.0 == sample.text.count(" v") - source.variables.size
   expect reported(text, "a switch for every access") == naive
@@ -94,6 +108,7 @@ test "each count in the summary is that of real code" (seed: u64) {
   })
 
   expect reported(text, "variables in declared order") == unplanned
+  if unplanned is some((_, declared_words)) { expect words.size <= declared_words }
 }
 
 test "each bank's row has the variables that were put there, and their bytes" (seed: u64) {

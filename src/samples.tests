@@ -14,7 +14,9 @@ pub const skips: List<Text> = [
 
 // A routine has `length` steps, and a step is usually one instruction. `wildness` is the chance of
 // one that may end the run or trap it.
-data Shape { routines: Size, length: Size, wildness: F64 }
+data Shape { routines: Size, length: Size, wildness: F64, has_shared: Bool = false }
+
+data Variable { size: Size, is_marked: Bool }
 
 // `sizes` is for the variables v0, v1 and so on.
 type Writer { rng: random.Rng, sizes: List<Size>, shape: Shape }
@@ -27,17 +29,30 @@ pub fn long(seed: u64) -> Sample {
   write(seed, Shape { routines: 40, length: 45, wildness: 0.0 })
 }
 
+pub fn short_with_shared(seed: u64) -> Sample {
+  write(seed, Shape { routines: 4, length: 20, wildness: 0.02, has_shared: true })
+}
+
+pub fn long_with_shared(seed: u64) -> Sample {
+  write(seed, Shape { routines: 40, length: 45, wildness: 0.0, has_shared: true })
+}
+
 // The main loop calls each routine in turn.
 fn write(seed: u64, shape: Shape) -> Sample {
   Shape { routines, length, .. } = shape
   var rng = random.new(seed)
   bank_size = [rng.between(1, 8), rng.between(1, 256), 256][rng.below(3)]
-  chip = Chip { banks: rng.between(2, 8), bank_size }
-  sizes = random_sizes(edit rng, chip)
+  var chip = Chip { banks: rng.between(2, 8), bank_size }
+  if shape.has_shared { chip = with_shared_bytes(edit rng, chip) }
+  variables = random_variables(edit rng, chip)
+  sizes = variables.map(variable => variable.size)
   input = rng.bytes(routines * length / 2)
 
   var writer = Writer { rng, sizes, shape }, text = ""
-  for i, size in sizes { text.add("var v{i}[{size}]\n") }
+  for i, variable in variables {
+    text.add("var v{i}[{variable.size}]{if variable.is_marked { " shared" } else { "" }}\n")
+  }
+
   text.add("top: in\n")
   for routine in 0..routines { text.add("call r{routine}_0\n") }
   text.add("jump top\n")
@@ -52,21 +67,39 @@ fn write(seed: u64, shape: Shape) -> Sample {
   Sample { text, chip, input }
 }
 
-// Cuts up to three variables from each bank, so they're sure to fit.
-fn random_sizes(edit rng: random.Rng, chip: Chip) -> List<Size> {
-  var sizes = List<Size>()
+fn with_shared_bytes(edit rng: random.Rng, chip: Chip) -> Chip {
+  bank_size = max(chip.bank_size, 2)
+  most = [min(4, bank_size - 1), bank_size - 1][rng.below(2)]
+  Chip { banks: chip.banks, bank_size, shared: rng.between(1, most) }
+}
+
+// Cuts up to three variables from each bank and from the shared bytes, so they're sure to fit.
+fn random_variables(edit rng: random.Rng, chip: Chip) -> List<Variable> {
+  var variables = List<Variable>()
   for _ in 0..chip.banks {
-    var room = Int(chip.bank_size)
-    for _ in 0..rng.between(1, 3) {
-      if room == 0 { break }
-      size = [1, rng.between(1, room), room][rng.below(3)]
-      sizes.push(size)
-      room -= size
+    variables.append(cut(edit rng, chip.bank_size - chip.shared))
+  }
+
+  if chip.shared > 0 {
+    for variable in cut(edit rng, chip.shared) {
+      variables.push(Variable { ..variable, is_marked: rng.chance(0.3) })
     }
   }
 
-  rng.shuffle(edit sizes)
-  sizes
+  rng.shuffle(edit variables)
+  variables
+}
+
+fn cut(edit rng: random.Rng, bytes: Size) -> List<Variable> {
+  var variables = List<Variable>(), room = Int(bytes)
+  for _ in 0..rng.between(1, 3) {
+    if room == 0 { break }
+    size = [1, rng.between(1, room), room][rng.below(3)]
+    variables.push(Variable { size, is_marked: false })
+    room -= size
+  }
+
+  variables
 }
 
 // Between steps X is usually 0 or 1, which is inside any array of two bytes or more. A step of
