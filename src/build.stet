@@ -6,7 +6,7 @@ import ./isa { Bank, Chip, Home }
 import ./layout
 import ./nesting { Nesting }
 import ./packing
-import ./placement
+import ./placement { Placement }
 import ./program { Program }
 import ./safety { Evidence }
 import ./simulation
@@ -50,6 +50,16 @@ pub fn build(source: Firmware, chip: Chip, max_words: WordCount) -> Build
     result.program.image.code.size <= cost.words
   }
 
+  // It's only refused if there's no room, or if the placement that was found makes too many words.
+  claim if succeeds {
+    placement.choose(source, chip) returns found and found.words == result.program.image.code.size
+  }
+
+  claim if fails {
+    placement.choose(source, chip) fails
+      or (placement.choose(source, chip) returns found and found.words > max_words)
+  }
+
   // That's all that `simulation.image_does_what_firmware_says` asks for.
   claim if succeeds { simulation.is_correct(result.program, result.evidence) }
 
@@ -60,18 +70,15 @@ pub fn build(source: Firmware, chip: Chip, max_words: WordCount) -> Build
 
   statements = source.statements
   sizes = source.variables.map(variable => variable.size)
-  start = packing.pack(chip, source.variables)
-  homes = placement.improve(source, chip, start)
+  Placement { homes, words } = placement.choose(source, chip)
   places = layout.lay_out(chip, sizes, homes) else panic("the homes were chosen to fit")
   for i, variable in source.variables {
     if variable.is_marked and homes[i] is not none { panic("a marked variable wasn't shared") }
   }
 
-  chosen = switches.where_needed(statements, homes)
-  words = emit.count_words(statements, chosen)
   if words > max_words { fail TooLong { words } }
 
-  assembly = emit.emit(statements, places, chosen)
+  assembly = emit.emit(statements, places, switches.where_needed(statements, homes))
   image = Image { chip, code: assembly.code }
   program = Program { source, image, origins: assembly.origins, starts: assembly.starts, places }
   evidence = safety.find_evidence(assembly.code)
@@ -82,6 +89,18 @@ pub fn build(source: Firmware, chip: Chip, max_words: WordCount) -> Build
   unplanned = packing.in_declared_order(chip, source.variables)
     .map(declared => cost_of(statements, switches.where_needed(statements, declared)))
   Build { program, evidence, naive, unplanned, nesting: nesting.analyze(assembly.code) }
+}
+
+// A theorem, which nothing has to call. Firmware with no marked variable that builds for a chip
+// with only the banks' own bytes also builds with shared bytes added, and is no longer.
+pub fn shared_bytes_cost_no_words(source: Firmware, chip: Chip, max_words: WordCount) -> Bool {
+  proved require every variable in source.variables { not variable.is_marked }
+  claim result
+
+  proof placement.shared_bytes_cost_no_words(source, chip)
+  plain = build(source, chip.without_shared(), max_words) catch _ { return true }
+  built = build(source, chip, max_words) catch _ { return false }
+  built.program.image.code.size <= plain.program.image.code.size
 }
 
 fn cost_of(statements: [Statement], chosen: [Bank?]) -> Cost {

@@ -29,7 +29,11 @@ pub data Chip { banks: BankCount, bank_size: BankSize, shared: SharedSize = 0 }
 pub fn Chip.own_size(self) -> BankSize { @bank_size - @shared }
 
 // The chip that has only the banks' own bytes.
-pub fn Chip.without_shared(self) -> Chip { Chip { banks: @banks, bank_size: @own_size() } }
+pub fn Chip.without_shared(self) -> Chip {
+  claim result.banks == @banks and result.bank_size + @shared == @bank_size and result.shared == 0
+
+  Chip { banks: @banks, bank_size: @own_size() }
+}
 
 // A variable's bank, or none if it's in the shared bytes.
 pub type Home = Bank?

@@ -17,13 +17,20 @@ const max_search_steps = 1_000_000_000
 // Shares the marked variables, and puts each of the others in the first bank that has room, as a
 // tool that doesn't plan ahead would.
 pub fn in_declared_order(chip: Chip, variables: [Variable]) -> List<Home>? {
+  if marked_bytes(variables) > chip.shared { return none }
+  first_fit_unmarked(chip.without_shared(), variables)
+}
+
+fn first_fit_unmarked(chip: Chip, variables: [Variable]) -> List<Home>? {
   unmarked = find_unmarked(variables)
-  banks = first_fit(chip.without_shared(), unmarked.map(i => variables[i].size), [])
-  if banks.size < unmarked.size or marked_bytes(variables) > chip.shared { return none }
-  homes_of(chip, variables.size, unmarked, banks)
+  bins = first_fit(chip, unmarked.map(i => variables[i].size), [])
+  if bins.size < unmarked.size { return none }
+  homes_of(chip, variables.size, unmarked, bins)
 }
 
 pub fn marked_bytes(variables: [Variable]) -> Size {
+  claim if (every variable in variables { not variable.is_marked }) { result == 0 }
+
   variables.sum(variable => if variable.is_marked { Int(variable.size) } else { 0 })
 }
 
@@ -59,25 +66,39 @@ pub fn pack(chip: Chip, variables: [Variable], max_steps: Size = max_search_step
 
   if in_declared_order(chip, variables) is some(homes) { return homes }
   rest = without_marked(chip, variables)
-  max_size = max(rest.own_size(), rest.shared)
+
+  // The banks' own bytes are tried first, so that shared bytes can't lose a fit or change one.
+  pack_unmarked(chip.without_shared(), variables, max_steps) catch reason {
+    if rest.shared == 0 { fail reason }
+    pack_unmarked(rest, variables, max_steps)
+  }
+}
+
+pub proof fn shared_bytes_change_no_fit(chip: Chip, variables: [Variable]) {
+  require every variable in variables { not variable.is_marked }
+  claim if pack(chip.without_shared(), variables) returns homes { pack(chip, variables) == homes }
+
+  prove chip.without_shared().without_shared() == chip.without_shared()
+  prove marked_bytes(variables) == 0
+  prove in_declared_order(chip, variables) == in_declared_order(chip.without_shared(), variables)
+}
+
+// The marked variables are shared, but take none of this chip's bytes.
+fn pack_unmarked(chip: Chip, variables: [Variable], max_steps: Size) -> List<Home> fails NoRoom {
+  max_size = max(chip.own_size(), chip.shared)
   if variables.find_where(it => not it.is_marked and it.size > max_size) is some(variable) {
     fail :too_large(variable)
   }
 
   order = find_unmarked(variables).sorted_by(i => -variables[i].size)
-  sizes = order.map(i => variables[i].size)
-
-  // The banks' own bytes are tried first, so that shared bytes can't lose a fit or change one.
-  bins = pack_sorted(chip.without_shared(), sizes, max_steps) catch reason {
-    if rest.shared == 0 { fail reason }
-    pack_sorted(rest, sizes, max_steps)
-  }
-
+  bins = pack_sorted(chip, order.map(i => variables[i].size), max_steps)
   homes_of(chip, variables.size, order, bins)
 }
 
 // Returns the memory that the marked variables leave for the others.
 fn without_marked(chip: Chip, variables: [Variable]) -> Chip fails NoRoom {
+  claim if (every variable in variables { not variable.is_marked }) { succeeds and result == chip }
+
   var left = chip.shared
   for i, variable in variables {
     if not variable.is_marked { continue }

@@ -14,12 +14,43 @@ import ./switches
 
 const tries = 4
 
+// A home for each variable, and the size of the code that they lead to.
+pub data Placement { homes: List<Home>, words: Size }
+
+pub fn choose(source: Firmware, chip: Chip) -> Placement fails packing.NoRoom {
+  claim if packing.pack(chip, source.variables) returns start {
+    succeeds and result.words == count_words(source, improve(source, chip, start))
+  } else {
+    fails
+  }
+
+  homes = improve(source, chip, packing.pack(chip, source.variables))
+  Placement { homes, words: count_words(source, homes) }
+}
+
+pub proof fn shared_bytes_cost_no_words(source: Firmware, chip: Chip) {
+  require every variable in source.variables { not variable.is_marked }
+  claim if choose(source, chip.without_shared()) returns _ { choose(source, chip) never fails }
+  claim if choose(source, chip.without_shared()) returns plain
+      and choose(source, chip) returns found {
+    found.words <= plain.words
+  }
+
+  packing.shared_bytes_change_no_fit(chip, source.variables)
+  prove chip.without_shared().without_shared() == chip.without_shared()
+  prove packing.marked_bytes(source.variables) == 0
+}
+
 // `start` has a home for each variable, fits the chip and shares the marked variables. So does the
 // result, which never makes longer code, and is the same on every run.
-pub fn improve(source: Firmware, chip: Chip, start: [Home]) -> List<Home> {
+fn improve(source: Firmware, chip: Chip, start: [Home]) -> List<Home> {
   claim count_words(source, result) <= count_words(source, start)
 
-  // This is all that's done for a chip with no shared bytes, so having some can't cost words.
+  // Only the banks are chosen if no shared bytes are left, and having some can't cost words.
+  spec plain = improve_banks(source, chip.without_shared(), start)
+  claim if packing.marked_bytes(source.variables) == chip.shared { result == plain }
+  claim count_words(source, result) <= count_words(source, plain)
+
   banked = improve_banks(source, chip.without_shared(), start)
   if packing.marked_bytes(source.variables) == chip.shared { return banked }
 
