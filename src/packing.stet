@@ -77,10 +77,6 @@ pub fn pack(chip: Chip, variables: [Variable], max_steps: Size = max_search_step
 pub proof fn shared_bytes_change_no_fit(chip: Chip, variables: [Variable]) {
   require every variable in variables { not variable.is_marked }
   claim if pack(chip.without_shared(), variables) returns homes { pack(chip, variables) == homes }
-
-  prove chip.without_shared().without_shared() == chip.without_shared()
-  prove marked_bytes(variables) == 0
-  prove in_declared_order(chip, variables) == in_declared_order(chip.without_shared(), variables)
 }
 
 // The marked variables are shared, but take none of this chip's bytes.

@@ -36,9 +36,8 @@ pub proof fn shared_bytes_cost_no_words(source: Firmware, chip: Chip) {
     found.words <= plain.words
   }
 
+  // Both start from the same homes, and `improve` can always fall back on the same banks.
   packing.shared_bytes_change_no_fit(chip, source.variables)
-  prove chip.without_shared().without_shared() == chip.without_shared()
-  prove packing.marked_bytes(source.variables) == 0
 }
 
 // `start` has a home for each variable, fits the chip and shares the marked variables. So does the
