@@ -63,5 +63,8 @@ None.
   nearly every byte, it may add many more switches than the best placement would, or give up on a
   fit after a few seconds. It says so if it gives up, and never claims that there's no fit unless
   there's none.
+- In large firmware, the search may miss a group of variables that only saves words if all of it is
+  shared. A chip with more shared bytes may also get longer code than one with fewer, though never
+  longer than one with none, if no variable is marked.
 - "The code needs N words" is the size with the best placement that was found. A better one may fit.
 - A build that's refused leaves an existing image alone, and the image can't replace the firmware.

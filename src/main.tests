@@ -99,7 +99,14 @@ const oven: [u8] = embed "../examples/oven.mite"
 test "the oven works on any chip that it fits" with scenarios {
   with_tool(() => {
     write_file("oven.mite", oven)
-    chip = each("--bank-size 8", "--banks 5 --bank-size 4", "--banks 2 --bank-size 256")
+    chip = each(
+      "--bank-size 8",
+      "--banks 5 --bank-size 4",
+      "--banks 2 --bank-size 256",
+      "--bank-size 10 --shared 2",
+      "--bank-size 16 --shared 15",
+    )
+
     expect run_command("build oven.mite -o oven.bin {chip}").exit_code == 0
     expect run_command("run oven.bin", input: "180\n180\n180\n180\n200\n200\n160\n139\n")
       == CommandResult { stdout: "045 #\n090 #\n135 #\n180 #\n185 -\n190 -\n185 -\n174 #\n" }
@@ -111,6 +118,10 @@ test "the README's example" with scenarios {
     write_file("oven.mite", oven)
     expect run_command("build oven.mite -o oven.bin --bank-size 8").stdout
       .ends_with("saved 42 of 145 words (29.0%)\n")
+
+    shared = run_command("build oven.mite -o oven.bin --bank-size 10 --shared 2").stdout
+    expect shared.contains("shared  2/2 bytes  heater_on starts\n")
+    expect shared.ends_with("saved 45 of 145 words (31.0%)\n")
   })
 }
 
