@@ -392,3 +392,11 @@ test "a refusal for lack of room gives the own and the shared bytes separately" 
     )
   })
 }
+
+test "shared bytes leave the stack warning as it is" with scenarios {
+  with_tool(() => {
+    source = "var a[28]\nvar b[28]\nvar s shared\ntop: inc a\nskipz s\ninc b\ncall top\nret"
+    expect build_source(source, "--shared 4").stderr
+      == warning("a.mite", "7, 7, 7, 7, 7, 7, 7, 7, 7")
+  })
+}
