@@ -1,7 +1,9 @@
 # Notes
 
 ## Open questions
-None.
+- Should A still be zero at the first instruction when there are starting values? Their `load`s would
+  leave the last value in it, and change what firmware such as `var n = 5`, `add n`, `out` does. Rule
+  4 comes first, so for now `build` also adds a `load 0`, but only where the firmware could tell.
 
 ## Rules that must always hold
 1. A shared variable has one value whichever bank is selected. Every other access happens with its
@@ -18,8 +20,15 @@ None.
    every listing and report is what it was before there were shared bytes.
 10. Shared bytes never cost words. Firmware with no marked variable that builds for a chip with only
     the banks' own bytes also builds with shared bytes added, and is no longer.
+11. When the chip first reaches my first instruction, every variable holds its starting value.
+12. Firmware with no starting value other than zero gets the same image, listing and report as it
+    does without them, byte for byte.
 
 ## Other rules
+- The code that sets starting values runs once. A jump or a call to the first instruction lands
+  after it. A variable gets its value even if it's declared after the code, or is never used.
+- That code ends with `load 0` if some path can use A before a `load` or an `in` has set it. In the
+  listing, that word has the line of the last `var` that was stored to.
 - "Certain" means on every path, where any skip may go either way and a `ret` goes back to its own
   call. Neither the values of variables nor the stack's limit cut a path short.
 - `build` warns, and doesn't refuse, if one of those paths makes a call while 8 are still open.
@@ -67,4 +76,6 @@ None.
   shared. A chip with more shared bytes may also get longer code than one with fewer, though never
   longer than one with none, if no variable is marked.
 - "The code needs N words" is the size with the best placement that was found. A better one may fit.
+  If starting values push a label past the largest chip's last word, that placement is chosen
+  without regard to their stores, though N counts them and their switches.
 - A build that's refused leaves an existing image alone, and the image can't replace the firmware.
