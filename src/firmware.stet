@@ -2,7 +2,13 @@
 import ./isa { Address, BankSize, Cell, Compute, Instruction, Operand, Test, Update }
 
 // A variable is an array, and most have one byte. One that's marked has to be shared.
-pub data Variable { name: Text, size: BankSize, is_marked: Bool = false, line: Size }
+pub data Variable {
+  name: Text,
+  size: BankSize,
+  is_marked: Bool = false,
+  values: List<u8> = [],  // What its first bytes start as. The rest start at zero.
+  line: Size,
+} where values.size <= size
 
 // The instruction's offset counts from the start of `variable`, which is a position in
 // Firmware.variables, and its target is a position in Firmware.statements.
@@ -127,20 +133,7 @@ fn Parser.declare_names(edit self, words: [Str], position: Size) -> [Str] fails 
   match words {
     ["const", name, "=", value] => @declare(name, :constant(@byte(value)))
     ["const", ..] => fail @mistake("expected const NAME = VALUE")
-    ["var", word] | ["var", word, "shared"] => {
-      (name, subscript) = @split_subscript(word)
-      size = if subscript is some(text) { @number(text) } else { 1 }
-      checked_size = BankSize.of(size) else fail @mistake("an array has 1 to 256 bytes")
-      @variables.push(Variable {
-        name,
-        size: checked_size,
-        is_marked: words.size == 3,
-        line: @line,
-      })
-
-      @declare(name, :variable(@variables.size - 1))
-    }
-    ["var", ..] => fail @mistake("expected var NAME or var NAME[SIZE]")
+    ["var", ..] => @declare_variable(words[1..])
     [first, ..] if first.strip_suffix(":") is some(name) => {
       @declare(name, :label(position))
       return words[1..]
@@ -149,6 +142,27 @@ fn Parser.declare_names(edit self, words: [Str], position: Size) -> [Str] fails 
   }
 
   words[..0]
+}
+
+fn Parser.declare_variable(edit self, words: [Str]) fails Mistake {
+  is_marked = words is [_, "shared", ..]
+  written = match words {
+    [_] | [_, "shared"] => words[..0]
+    [_, "=", _, ..] => words[2..]
+    [_, "shared", "=", _, ..] => words[3..]
+    else => fail @mistake("expected var NAME[SIZE] shared = VALUE ..., with only NAME required")
+  }
+
+  (name, subscript) = @split_subscript(words[0])
+  number = if subscript is some(text) { @number(text) } else { 1 }
+  size = BankSize.of(number) else fail @mistake("an array has 1 to 256 bytes")
+  values = written.map(word => @byte(word))
+  if values.size > size {
+    fail @mistake("`{name}` has {size.with_noun("byte", "bytes")}, but {values.size} values")
+  }
+
+  @variables.push(Variable { name, size, is_marked, values, line: @line })
+  @declare(name, :variable(@variables.size - 1))
 }
 
 fn Parser.declare(edit self, name: Str, meaning: Meaning) fails Mistake {

@@ -39,6 +39,8 @@ test "every kind of line" {
   ]
 }
 
+const var_form = "expected var NAME[SIZE] shared = VALUE ..., with only NAME required"
+
 test "a variable can be marked as shared, and that can still be a name" {
   expect parse("var a shared\nvar log[4] shared ; a comment\nvar shared\nhalt").variables == [
     Variable { name: "a", size: 1, is_marked: true, line: 1 },
@@ -49,8 +51,40 @@ test "a variable can be marked as shared, and that can still be a name" {
   expect parse("var shared shared\ninc shared\nhalt").variables[0].is_marked
   expect parse("const shared = 2\nvar a[shared] shared\nhalt").variables[0].size == 2
   expect complaint("shared: jump shared") == "none"
-  expect complaint(each("var shared a", "var a shared shared", "var a Shared"))
-    == "1: expected var NAME or var NAME[SIZE]"
+  expect complaint(each("var shared a", "var a shared shared", "var a Shared")) == "1: {var_form}"
+}
+
+test "a variable can have starting values" {
+  source = """
+    const full = 255
+    var limit = 200 ; a comment
+    var marks[6] = '-' 0 0x23 ' ' ';'
+    var ticks shared = full
+    var log[2] shared = '=' 0
+    var shared = 1
+    halt
+    """
+
+  expect parse(source).variables == [
+    Variable { name: "limit", size: 1, values: [200], line: 2 },
+    Variable { name: "marks", size: 6, values: ['-', 0, 0x23, ' ', ';'], line: 3 },
+    Variable { name: "ticks", size: 1, is_marked: true, values: [255], line: 4 },
+    Variable { name: "log", size: 2, is_marked: true, values: ['=', 0], line: 5 },
+    Variable { name: "shared", size: 1, values: [1], line: 6 },
+  ]
+}
+
+test "starting values are refused at their line" {
+  malformed = each("var", "var a =", "var a shared = ; 1", "var a =1", "var a= 1", "var = 1")
+  expect complaint("in\n{malformed}\nhalt") == "2: {var_form}"
+  expect complaint("var a = 1\nvar b[2] = 1 2 0\nhalt") == "2: `b` has 2 bytes, but 3 values"
+  expect complaint("var a = 0 0") == "1: `a` has 1 byte, but 2 values"
+  expect complaint("var a\nvar b = 255\nvar c = 256\nhalt") == "3: `256` isn't from 0 to 255"
+  expect complaint("var a = -1") == "1: can't read `-1` as a number"
+  expect complaint("var a = late\nconst late = 1\nhalt") == "1: `late` isn't declared"
+  expect complaint("var a\nvar b = a") == "2: can't read `a` as a number"
+  expect complaint("var a[2] = 1 shared") == "1: `shared` isn't declared"
+  expect complaint("var a = 1") == "1: there are no instructions"
 }
 
 fn complaint(source: [u8]) -> Text {
@@ -67,7 +101,7 @@ test complaint {
   "var a\na: halt"            => "2: `a` is already declared"
   "var x"                     => "1: `x` can't be a name"
   "2go: halt"                 => "1: `2go` can't be a name"
-  "var a b"                   => "1: expected var NAME or var NAME[SIZE]"
+  "var a b"                   => "1: {var_form}"
   "const a 1"                 => "1: expected const NAME = VALUE"
   "var a[0]"                  => "1: an array has 1 to 256 bytes"
   "var a[257]"                => "1: an array has 1 to 256 bytes"
