@@ -76,6 +76,6 @@
   shared. A chip with more shared bytes may also get longer code than one with fewer, though never
   longer than one with none, if no variable is marked.
 - "The code needs N words" is the size with the best placement that was found. A better one may fit.
-  If starting values push a label past the largest chip's last word, that placement is chosen
-  without regard to their stores, though N counts them and their switches.
+  If starting values push a label past the largest chip's last word, the search leaves their stores
+  out, though N counts them and their switches.
 - A build that's refused leaves an existing image alone, and the image can't replace the firmware.

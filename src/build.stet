@@ -10,6 +10,7 @@ import ./placement { Placement }
 import ./program { Program }
 import ./safety { Evidence }
 import ./simulation
+import ./startup
 import ./switches
 
 pub type WordCount = Int where 1 <= it <= isa.max_words
@@ -27,20 +28,20 @@ pub data Build {
 }
 
 // It uses no clock or other port, so the same firmware and chip always give the same image.
-pub fn build(source: Firmware, chip: Chip, max_words: WordCount) -> Build
+pub fn build(written: Firmware, chip: Chip, max_words: WordCount) -> Build
     fails packing.NoRoom | TooLong uses nothing {
   claim if succeeds {
-    result.program.source == source and result.program.image.chip == chip
+    startup.prepend(written) == result.program.source and result.program.image.chip == chip
   }
 
   claim if succeeds { safety.is_safe(result.program, result.evidence) }
   claim if succeeds { emit.no_switch_follows_a_skip(result.program.image.code) }
   claim if succeeds {
-    layout.is_sound(chip, source.variables.map(variable => variable.size), result.program.places)
+    layout.is_sound(chip, written.variables.map(variable => variable.size), result.program.places)
   }
 
   claim if succeeds {
-    every i, variable in source.variables {
+    every i, variable in written.variables {
       if variable.is_marked { result.program.places[i].bank is none }
     }
   }
@@ -50,14 +51,16 @@ pub fn build(source: Firmware, chip: Chip, max_words: WordCount) -> Build
     result.program.image.code.size <= cost.words
   }
 
-  // It's only refused if there's no room, or if the placement that was found makes too many words.
+  // It's only refused if no chip could hold it, if there's no room, or if the placement that was
+  // found makes too many words.
   claim if succeeds {
-    placement.choose(source, chip) returns found and found.words == result.program.image.code.size
+    placement.choose(result.program.source, chip) returns found
+      and found.words == result.program.image.code.size
   }
 
-  claim if fails {
-    placement.choose(source, chip) fails
-      or (placement.choose(source, chip) returns found and found.words > max_words)
+  claim if fails and startup.prepend(written) is some(whole) {
+    placement.choose(whole, chip) fails
+      or (placement.choose(whole, chip) returns found and found.words > max_words)
   }
 
   // That's all that `simulation.image_does_what_firmware_says` asks for.
@@ -68,6 +71,7 @@ pub fn build(source: Firmware, chip: Chip, max_words: WordCount) -> Build
     nesting.rules_out_overflow(result.program.image.code, depths)
   }
 
+  source = startup.prepend(written) else fail TooLong { words: fewest_words_apart(written, chip) }
   statements = source.statements
   sizes = source.variables.map(variable => variable.size)
   Placement { homes, words } = placement.choose(source, chip)
@@ -97,10 +101,33 @@ pub fn shared_bytes_cost_no_words(source: Firmware, chip: Chip, max_words: WordC
   proved require every variable in source.variables { not variable.is_marked }
   claim result
 
-  proof placement.shared_bytes_cost_no_words(source, chip)
+  proof if startup.prepend(source) is some(whole) {
+    placement.shared_bytes_cost_no_words(whole, chip)
+  }
+
   plain = build(source, chip.without_shared(), max_words) catch _ { return true }
   built = build(source, chip, max_words) catch _ { return false }
   built.program.image.code.size <= plain.program.image.code.size
+}
+
+// Returns the size of the startup code and the firmware, when they're too long to be joined. The
+// search then can't see the startup code, so the declared order may do better.
+fn fewest_words_apart(source: Firmware, chip: Chip) -> Size fails packing.NoRoom {
+  words = count_words_apart(source, placement.choose(source, chip).homes)
+  declared = packing.in_declared_order(chip, source.variables) else return words
+  min(words, count_words_apart(source, declared))
+}
+
+fn count_words_apart(source: Firmware, homes: [Home]) -> Size {
+  var words = 0, selected = Bank(0)
+  for statement in startup.statements(source) {
+    bank = switches.bank_needed(statement, homes) else selected
+    words += 1 + Int(bank != selected)
+    selected = bank
+  }
+
+  needed = switches.where_needed(source.statements, homes, first_bank: selected)
+  words + emit.count_words(source.statements, needed)
 }
 
 fn cost_of(statements: [Statement], chosen: [Bank?]) -> Cost {

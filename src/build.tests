@@ -260,3 +260,23 @@ test "images are byte for byte what they were" {
   expect codec.hex(sha256.sha256(bytes))
     == "2dd375df86e2402580c92899fd2bde6beafe05c6410dbaf66bf43c8be4a48d1f"
 }
+
+// The startup code has five words, and leaves b's bank selected.
+fn far_label(padding: Size) -> Firmware {
+  firmware.parse("var a[4] = 1\nvar b[4] = 2\ninc b\n{"jump far\n".repeat(padding)}far: halt")
+}
+
+test "startup code can push a label to the last word, and past it the words are still counted" {
+  code = build(far_label(4089), small_chip, isa.max_words).program.image.code
+  expect code.size == 4096 and code[6] == :jump(4095)
+  padding = each(4090, 4091, 4094)
+  expect build(far_label(padding), small_chip, isa.max_words) fails TooLong { words: padding + 7 }
+}
+
+test "a lack of room is reported before startup code that's too long for any chip" {
+  expect build(
+    far_label(4094),
+    Chip { banks: 2, bank_size: 3 },
+    isa.max_words,
+  ) fails packing.NoRoom(_)
+}

@@ -42,6 +42,26 @@ pub spec fn Statement.is_inside(self, variables: [Variable]) -> Bool {
   }
 }
 
+// Returns the firmware with `opening` before its statements, where no jump or call leads. Returns
+// none if a target would then be too far on to have an address.
+pub fn Firmware.opening_with(self, opening: [Statement]) -> Firmware? {
+  proved require every statement in opening {
+    statement.instruction is :compute(_, _) | :update(_, _) and statement.is_inside(@variables)
+  }
+
+  var statements = copy opening
+  for statement in @statements { statements.push(try statement.moved_by(opening.size)) }
+  Firmware { variables: @variables, statements }
+}
+
+fn Statement.moved_by(self, distance: Size) -> Statement? {
+  match @instruction {
+    :jump(target) => Statement { ..self, instruction: :jump(try Address.of(target + distance)) }
+    :call(target) => Statement { ..self, instruction: :call(try Address.of(target + distance)) }
+    else => self
+  }
+}
+
 // Returns how many skips come in an unbroken run just before the statement `at`.
 pub fn skips_before(statements: [Statement], at: Size) -> Size {
   var first = at

@@ -400,3 +400,108 @@ test "shared bytes leave the stack warning as it is" with scenarios {
       == warning("a.mite", "7, 7, 7, 7, 7, 7, 7, 7, 7")
   })
 }
+
+test "variables have their starting values, and the loop doesn't set them again" with scenarios {
+  with_tool(() => {
+    source = """
+      const first = 'a'\nvar letter = first\nvar marks[4] = '-' 0 0x23\nvar level = 0
+      in\ntop: and 3\nstore level\nindex level\nload marks[x]\nskipnz marks[x]\nload '.'\nout
+      load letter\nout\ninc letter\nin\njump top
+      """
+
+    expect build_source(source, "--banks 2 --bank-size 8").stdout == """
+      bank 0  6/8 bytes  letter marks[4] level
+      bank 1  0/8 bytes
+
+                                   switches  words
+      a switch for every access           9     28
+      variables in declared order         0     19
+      this build                          0     19
+
+      saved 9 of 28 words (32.1%)
+
+      """
+
+    expect run_command("run a.bin", input: "0123") == CommandResult { stdout: "-a.b#c.d" }
+  })
+}
+
+test "the listing has each starting byte's load and store, at its var's line" with scenarios {
+  with_tool(() => {
+    source = "var low[2] = 0 65\nvar high[2] = 90\nload high\nout\nload low[1]\nout\nhalt\n"
+    expect build_source(source, "--banks 2 --bank-size 2 --listing").stdout == """
+      000  4041  load 65    ; line 1
+      001  d001  store [1]  ; line 1, low
+      002  405a  load 90    ; line 2
+      003  1001  bank 1     ; line 2
+      004  d000  store [0]  ; line 2, high
+      005  5000  load [0]   ; line 3, high
+      006  0003  out        ; line 4
+      007  1000  bank 0     ; line 5
+      008  5001  load [1]   ; line 5, low
+      009  0003  out        ; line 6
+      00a  0000  halt       ; line 7
+
+      bank 0  2/2 bytes  low[2]
+      bank 1  2/2 bytes  high[2]
+
+                                   switches  words
+      a switch for every access           4     13
+      variables in declared order         2     11
+      this build                          2     11
+
+      saved 2 of 13 words (15.4%)
+
+      """
+
+    expect run_command("run a.bin") == CommandResult { stdout: "ZA" }
+  })
+}
+
+test "a shared variable can have a starting value" with scenarios {
+  with_tool(() => {
+    source = "var ticks shared = 3\nvar step = 2\nin\nadd ticks\nadd step\nout\nhalt\n"
+    expect build_source(source, "--banks 2 --bank-size 2 --shared 1").stdout == """
+      bank 0  1/1 bytes  step
+      bank 1  0/1 bytes
+      shared  1/1 bytes  ticks
+
+                                   switches  words
+      a switch for every access           4     13
+      variables in declared order         0      9
+      this build                          0      9
+
+      saved 4 of 13 words (30.8%)
+
+      """
+
+    expect run_command("run a.bin", input: "a") == CommandResult { stdout: "f" }
+  })
+}
+
+test "build refuses bad starting values, and counts good ones against --words" with scenarios {
+  with_tool(() => {
+    expect build_source("var a = 1\nvar b[2] = 1 2 0\nhalt\n")
+      == refusal(1, "a.mite:2: `b` has 2 bytes, but 3 values")
+    expect build_source("var a\nvar b = 255\nvar c = 256\nhalt\n")
+      == refusal(1, "a.mite:3: `256` isn't from 0 to 255")
+    expect build_source("var a = 65\nload a\nout\nhalt\n", "--words 4")
+      == refusal(1, "a.mite: the code needs 5 words, but the chip has 4")
+    expect run_command("build a.mite -o a.bin --words 5").exit_code == 0
+  })
+}
+
+test "a jump or a call to the first instruction doesn't set the values again" with scenarios {
+  with_tool(() => {
+    source = "top: in\nload n\nout\ninc n\n{each("jump", "call")} top\nhalt\nvar n = 'a'"
+    expect build_source(source).exit_code == 0
+    expect run_command("run a.bin", input: "...") == CommandResult { stdout: "abc" }
+  })
+}
+
+test "starting values leave the stack warning's lines as they are" with scenarios {
+  with_tool(() => {
+    expect build_source("{nine_deep}var a[2] = 1 2").stderr
+      == warning("a.mite", "1, 3, 5, 7, 9, 11, 13, 15, 17")
+  })
+}

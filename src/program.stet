@@ -5,7 +5,7 @@ import ./layout { Place }
 import ./translation
 
 pub data Program {
-  source: Firmware,
+  source: Firmware,  // With its startup code.
   image: Image,
   origins: List<Size>,  // For each word, the position of its statement.
   starts: List<Size>,   // For each statement, its first address, and then the end.
