@@ -505,3 +505,29 @@ test "starting values leave the stack warning's lines as they are" with scenario
       == warning("a.mite", "1, 3, 5, 7, 9, 11, 13, 15, 17")
   })
 }
+
+test "A is still zero at the first instruction, and the word for that is counted" with scenarios {
+  with_tool(() => {
+    built = build_source("var n = 'A'\nvar total = 0\nadd n\nout\nhalt", "--listing").stdout
+    expect built.starts_with("""
+      000  4041  load 65    ; line 1
+      001  d000  store [0]  ; line 1, n
+      002  4000  load 0     ; line 1
+      003  5200  add [0]    ; line 3, n
+
+      """)
+
+    expect built.ends_with("""
+      a switch for every access           2      8
+      variables in declared order         0      6
+      this build                          0      6
+
+      saved 2 of 8 words (25.0%)
+
+      """)
+
+    expect run_command("run a.bin") == CommandResult { stdout: "A" }
+    expect run_command("build a.mite -o a.bin --words 5")
+      == refusal(1, "a.mite: the code needs 6 words, but the chip has 5")
+  })
+}

@@ -1,0 +1,32 @@
+import ./samples
+
+fn clears_a(code: Str) -> Bool {
+  statements(firmware.parse("var n = 5\n{code}\nhalt\nhalt")).size == 3
+}
+
+test "A is cleared for just the instructions that read it" {
+  setter = each("in", "load 1", "load n")
+  for mnemonic in samples.computes + samples.updates + samples.skips + ["index"] {
+    ignores_a = ["load", "index", "inc", "dec", "skipz", "skipnz"].has(mnemonic)
+    expect clears_a("{mnemonic} n") == not ignores_a
+    expect not clears_a("{setter}\n{mnemonic} n")
+  }
+}
+
+test clears_a {
+  "out"                                   => true
+  "index 1\ninc n\nout"                   => true
+  "skipz n\nin\nout"                      => true
+  "jump on\nin\non: out"                  => true
+  "jump on\nout\non: in\nout"             => false
+  "call r\nin\nr: out\nret"               => true
+  "call r\nout\nr: inc n\nret"            => true
+  "call r\nout\nr: in\nret"               => false
+  "call r\nout\nr: skipz n\nin\nret"      => true
+  "call r\nin\ncall r\nout\nhalt\nr: ret" => false
+  "call stop\nout\nstop: halt"            => false
+}
+
+test "nothing is added if every value is zero, even if A is read" {
+  expect statements(firmware.parse("var a = 0\nvar b[2] = 0 0\nout\nhalt")).is_empty()
+}
