@@ -4,6 +4,7 @@ import sha256
 import ./interpreter
 import ./machine
 import ./model { small_chip }
+import ./report
 import ./samples { Sample }
 
 fn run(image: Image, input: [u8], max_steps: Size) -> (List<u8>, machine.Ending) {
@@ -21,17 +22,23 @@ fn run(image: Image, input: [u8], max_steps: Size) -> (List<u8>, machine.Ending)
   (output, ending)
 }
 
-// A statement takes from one to three of the machine's steps.
-fn expect_same_run(text: Text, image: Image, input: [u8], max_steps: Size) {
+// A statement takes from one to three of the machine's steps, after `startup_words` of them.
+fn expect_same_run(
+  text: Text,
+  image: Image,
+  input: [u8],
+  max_steps: Size,
+  startup_words: Size = 0,
+) {
   expected = interpreter.run(text, input, max_steps)
-  (output, ending) = run(image, input, 3 * max_steps)
+  (output, ending) = run(image, input, startup_words + 3 * max_steps)
   match expected.ending {
     :halted => expect ending == :halted
     :out_of_input => expect ending == :out_of_input
     :stack_overflow => expect ending is :faulted(_, :stack_overflow)
     :stack_underflow => expect ending is :faulted(_, :stack_underflow)
     :out_of_steps => {
-      (early_output, early_ending) = run(image, input, max_steps)
+      (early_output, early_ending) = run(image, input, startup_words + max_steps)
       expect early_ending == :out_of_steps and expected.output.starts_with(early_output)
     }
     :outside_array => {}
@@ -167,9 +174,14 @@ fn expect_no_switch_for_shared_bytes(built: Program) {
   }
 }
 
+// Returns the address of the sample's own first instruction.
+fn first_address(built: Program, sample: Sample) -> Size {
+  built.starts[built.source.statements.size - interpreter.Interpreter.new(sample.text).lines.size]
+}
+
 fn expect_a_right_build(sample: Sample, max_steps: Size) {
   built = built_from(sample).program
-  expect_same_run(sample.text, built.image, sample.input, max_steps)
+  expect_same_run(sample.text, built.image, sample.input, max_steps, first_address(built, sample))
   expect_just_the_needed_switches(built)
   expect_no_switch_for_shared_bytes(built)
 
@@ -279,4 +291,65 @@ test "a lack of room is reported before startup code that's too long for any chi
     Chip { banks: 2, bank_size: 3 },
     isa.max_words,
   ) fails packing.NoRoom(_)
+}
+
+// Firmware of either kind, for a chip with shared bytes or without.
+fn any_sample(seed: u64) -> Sample {
+  var rng = random.new(seed)
+  match rng.below(4) {
+    0 => samples.short(seed)
+    1 => samples.short_with_shared(seed)
+    else => {
+      shared = rng.below(2)
+      Sample {
+        text: model.random_source(seed, rng.chance(0.5)),
+        chip: Chip { banks: 3, bank_size: 4 + shared, shared },
+        input: List.filled_by(20, _ => u8(rng.below(4))),
+      }
+    }
+  }
+}
+
+fn sample_with_values(seed: u64) -> Sample {
+  sample = any_sample(seed)
+  Sample { ..sample, text: samples.with_values(sample.text, seed) }
+}
+
+test "with starting values, the image does what the firmware says" (seed: u64) {
+  set_time_limit(120s)
+  expect_a_right_build(sample_with_values(seed), 500)
+}
+
+test "every variable has its starting value at the first instruction" (seed: u64) {
+  set_time_limit(120s)
+  sample = sample_with_values(seed)
+  built = built_from(sample).program
+  first = first_address(built, sample)
+  var mite = machine.Machine.new(sample.chip)
+  for _ in 0..first { expect mite.step(built.image.code) == :nothing }
+  expect mite.pc == first and mite.x == 0 and mite.stack.is_empty()
+
+  meant = interpreter.Interpreter.new(sample.text).memory
+  for i, place in built.places {
+    bank = mite.memory[(place.bank else 0) * sample.chip.bank_size..]
+    expect bank[place.start..place.end].map(it => Int(it)) == meant[built.source.variables[i].name]
+  }
+}
+
+test "starting values of zero change neither the image, the listing nor the report" (seed: u64) {
+  set_time_limit(120s)
+  sample = any_sample(seed)
+  plain = built_from(sample)
+  zeroed = built_from(Sample { ..sample, text: samples.with_values(sample.text, seed, limit: 1) })
+  expect image.encode(zeroed.program.image) == image.encode(plain.program.image)
+  expect report.listing(zeroed.program) == report.listing(plain.program)
+  expect report.summary(zeroed) == report.summary(plain)
+}
+
+test "counting the startup code apart gives the size of real code" (seed: u64) {
+  set_time_limit(120s)
+  sample = sample_with_values(seed)
+  built = built_from(sample).program
+  homes = built.places.map(place => place.bank)
+  expect count_words_apart(firmware.parse(sample.text), homes) == built.image.code.size
 }

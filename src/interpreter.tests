@@ -21,7 +21,7 @@ pub data Line { mnemonic: Text, operand: Text }
 pub type Interpreter {
   pub readonly lines: List<Line> = [],
   labels: Map<Text, Size> = Map(),
-  memory: Map<Text, List<Int>> = Map(),
+  pub readonly memory: Map<Text, List<Int>> = Map(),
   a: Int = 0,
   x: Int = 0,
 }
@@ -33,7 +33,9 @@ pub fn Interpreter.new(text: Text) -> Interpreter {
     var words = line.words().list()
     if words is ["var", word, ..] {
       (name, size) = split_subscript(word, "1")
-      interpreter.memory[name] = List.filled(number(size), 0)
+      var bytes = (line.cut('=').1 else "").words().map(value => number(value))
+      bytes.grow_to(number(size), 0)
+      interpreter.memory[name] = bytes
       continue
     }
 

@@ -37,6 +37,28 @@ pub fn long_with_shared(seed: u64) -> Sample {
   write(seed, Shape { routines: 40, length: 45, wildness: 0.0, has_shared: true })
 }
 
+// Gives most of the variables some starting values, each below `limit`. Most of a long array's are
+// zero, so that the firmware still fits the largest chip.
+pub fn with_values(text: Text, seed: u64, limit: Size = 256) -> Text {
+  var rng = random.new(seed), changed = ""
+  for line in text.lines() {
+    changed.add(line)
+    if line.starts_with("var ") and rng.chance(0.7) {
+      size = line.cut('[').1?.cut(']').0.to_int() else 1
+      changed.add(" =")
+      for _ in 0..[size, rng.between(1, size)][rng.below(2)] {
+        changed.add(
+          " {if rng.below(size + 2) < 8 and rng.chance(0.8) { rng.below(limit) } else { 0 }}"
+        )
+      }
+    }
+
+    changed.add("\n")
+  }
+
+  changed
+}
+
 // The main loop calls each routine in turn.
 fn write(seed: u64, shape: Shape) -> Sample {
   Shape { routines, length, .. } = shape

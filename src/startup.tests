@@ -1,3 +1,4 @@
+import ./model
 import ./samples
 
 fn clears_a(code: Str) -> Bool {
@@ -29,4 +30,22 @@ test clears_a {
 
 test "nothing is added if every value is zero, even if A is read" {
   expect statements(firmware.parse("var a = 0\nvar b[2] = 0 0\nout\nhalt")).is_empty()
+}
+
+// With `bank 1` in place of each instruction that sets A, bank 0 is selected just while it's unset.
+test "A is cleared just when some path reads it first" (seed: u64, has_recursion: Bool) {
+  text = model.random_source(seed, has_recursion)
+  code = firmware.parse(text).statements.map(statement => statement.instruction)
+  mnemonics = code.map(instruction => Text(instruction.disassemble().cut(' ').0))
+  marked = List.filled_by(code.size, at => {
+    if ["load", "in"].has(mnemonics[at]) { Instruction.select(1) } else { code[at] }
+  })
+
+  readers = ["add", "store", "out", "skipeq", "skipne", "skiplt", "skipge", "skipany", "skipnone"]
+  var is_read = false
+  for at, banks in model.possible_banks_at_any_depth(marked) {
+    if banks.has(0) and readers.has(mnemonics[at]) { is_read = true }
+  }
+
+  expect clears_a(text) == is_read
 }
