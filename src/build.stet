@@ -66,6 +66,9 @@ pub fn build(written: Firmware, chip: Chip, max_words: WordCount) -> Build
   // That's all that `simulation.image_does_what_firmware_says` asks for.
   claim if succeeds { simulation.is_correct(result.program, result.evidence) }
 
+  // With that, this is all that `simulation.image_sets_starting_values` asks for.
+  claim if succeeds { startup.is_prepended(result.program.source, written) }
+
   // And this is all that `nesting.no_run_overflows` asks for.
   claim if succeeds and result.nesting is :fits(depths) {
     nesting.rules_out_overflow(result.program.image.code, depths)

@@ -49,9 +49,43 @@ pub fn Firmware.opening_with(self, opening: [Statement]) -> Firmware? {
     statement.instruction is :compute(_, _) | :update(_, _) and statement.is_inside(@variables)
   }
 
+  claim if result is none {
+    opening.size > 0 and opening.size + @statements.size > isa.max_words
+  }
+
+  claim if result is some(whole) {
+    whole.ends_with(self)
+      and whole.statements[..whole.statements.size - @statements.size] == opening
+  }
+
   var statements = copy opening
-  for statement in @statements { statements.push(try statement.moved_by(opening.size)) }
+  for at, statement in @statements {
+    invariant statements.size == opening.size + at and statements[..opening.size] == opening
+    invariant every i in 0..at {
+      statements[opening.size + i].is_moved(@statements[i], opening.size)
+    }
+
+    statements.push(try statement.moved_by(opening.size))
+  }
+
   Firmware { variables: @variables, statements }
+}
+
+// It has the variables of `written`, and its last statements are those of `written`.
+pub spec fn Firmware.ends_with(self, written: Firmware) -> Bool {
+  first = @statements.size - written.statements.size
+  @variables == written.variables and first >= 0 and every at, statement in written.statements {
+    @statements[first + at].is_moved(statement, first)
+  }
+}
+
+// Nothing differs but a target, which is `distance` further on.
+spec fn Statement.is_moved(self, original: Statement, distance: Int) -> Bool {
+  @variable == original.variable and @line == original.line and match original.instruction {
+    :jump(label) => @instruction is :jump(target) and target == label + distance
+    :call(label) => @instruction is :call(target) and target == label + distance
+    else => @instruction == original.instruction
+  }
 }
 
 fn Statement.moved_by(self, distance: Size) -> Statement? {

@@ -1,14 +1,16 @@
 // The proof that an image, run on the emulator, does what its firmware means. Nothing calls this.
 //
-// The theorem comes first. The functions after it only step the emulator, and their ProofOnly state
-// is where the firmware has got to. Their claims are conditional, since the emulator carries on
-// after X has left its array, and the two then part.
+// The theorems come first. The functions after them only step the emulator, and their ProofOnly
+// state is where the firmware has got to. Their claims are conditional, since the emulator carries
+// on after X has left its array, and the two then part.
+import ./firmware { Firmware }
 import ./isa { Chip, Instruction }
 import ./layout { Place }
 import ./machine { Ending, Event, Fault, Machine }
 import ./meaning { State, Stop }
 import ./program { Program }
 import ./safety { Evidence }
+import ./startup
 import ./translation
 
 // What `build` guarantees of its result.
@@ -53,6 +55,40 @@ pub fn image_does_what_firmware_says(
   }
 
   (events, ending)
+}
+
+// Runs the image from reset, through its startup code. That reads and writes nothing, and arrives
+// at the first statement of `written` with every variable's starting value in its bytes.
+pub fn image_sets_starting_values(
+  written: Firmware,
+  built: Program,
+  evidence: [Evidence],
+) -> Machine fails Fault {
+  proved require is_correct(built, evidence), startup.is_prepended(built.source, written)
+  claim never panics
+  claim succeeds
+    and result.pc == built.starts[built.source.statements.size - written.statements.size]
+  claim succeeds and result.x == 0 and result.stack.is_empty()
+  claim succeeds and every i, variable in written.variables {
+    every element in 0..variable.size {
+      result.memory[position(built.image.chip, built.places[i], element)]
+        == (variable.values.get(element) else 0)
+    }
+  }
+
+  var mite = Machine.new(built.image.chip)
+  spec var state = meaning.reset()
+  for done in 0..built.source.statements.size - written.statements.size {
+    invariant state.at == done and corresponds(built, evidence, state, mite)
+    invariant startup.is_partway(built.source, state)
+
+    proof startup.step_stays_partway(built.source, written, state)
+    event = run_statement(edit mite, built, evidence, proof_only(state), 0)
+    spec state = state.after(built.source, 0) catch _ { state }
+    if event is not :nothing { panic("startup code has no event") }
+  }
+
+  mite
 }
 
 spec fn ends_alike(stop: Stop?, ending: Ending) -> Bool {
