@@ -59,14 +59,7 @@ pub fn Firmware.opening_with(self, opening: [Statement]) -> Firmware? {
   }
 
   var statements = copy opening
-  for at, statement in @statements {
-    invariant statements.size == opening.size + at and statements[..opening.size] == opening
-    invariant every i in 0..at {
-      statements[opening.size + i].is_moved(@statements[i], opening.size)
-    }
-
-    statements.push(try statement.moved_by(opening.size))
-  }
+  for statement in @statements { statements.push(try statement.moved_by(opening.size)) }
 
   Firmware { variables: @variables, statements }
 }

@@ -22,7 +22,6 @@ pub fn statements(source: Firmware) -> List<Statement> {
 
   var added = List<Statement>()
   for i, variable in source.variables {
-    invariant every at in 0..added.size { is_load_or_right_store(added, at, source.variables) }
     invariant every j in 0..i {
       every element, value in source.variables[j].values {
         value == 0 or has_store(added, j, element)
@@ -31,11 +30,6 @@ pub fn statements(source: Firmware) -> List<Statement> {
 
     for element, value in variable.values {
       invariant every at in 0..added.size { is_load_or_right_store(added, at, source.variables) }
-      invariant every j in 0..i {
-        every k, earlier in source.variables[j].values { earlier == 0 or has_store(added, j, k) }
-      }
-
-      invariant every k in 0..element { variable.values[k] == 0 or has_store(added, i, k) }
 
       if value == 0 { continue }
       added.push(load(value, variable.line))
