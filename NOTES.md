@@ -1,9 +1,10 @@
 # Notes
 
 ## Open questions
-- Should A still be zero at the first instruction when there are starting values? Their `load`s would
-  leave the last value in it, and change what firmware such as `var n = 5`, `add n`, `out` does. Rule
-  4 comes first, so for now `build` also adds a `load 0`, but only where the firmware could tell.
+- Should A still be zero at the first instruction when there are starting values? Their `load`s
+  would leave the last value in it, and change what firmware such as `var n = 5`, `add n`, `out`
+  does. Rule 4 comes first, so for now `build` also adds a `load 0`, but only where the firmware
+  could tell.
 
 ## Rules that must always hold
 1. A shared variable has one value whichever bank is selected. Every other access happens with its

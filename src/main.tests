@@ -458,6 +458,21 @@ test "the listing has each starting byte's load and store, at its var's line" wi
   })
 }
 
+test "the README's starting values" with scenarios {
+  with_tool(() => {
+    source = "var limit = 200\nvar marks[4] = '-' 0 0x23\nload marks[2]\nout\nhalt\n"
+    expect build_source(source, "--listing").stdout.starts_with("""
+      000  40c8  load 200   ; line 1
+      001  d000  store [0]  ; line 1, limit
+      002  402d  load 45    ; line 2
+      003  d001  store [1]  ; line 2, marks
+      004  4023  load 35    ; line 2
+      005  d003  store [3]  ; line 2, marks
+      006  5003  load [3]   ; line 3, marks
+      """)
+  })
+}
+
 test "a shared variable can have a starting value" with scenarios {
   with_tool(() => {
     source = "var ticks shared = 3\nvar step = 2\nin\nadd ticks\nadd step\nout\nhalt\n"
