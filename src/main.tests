@@ -546,3 +546,18 @@ test "A is still zero at the first instruction, and the word for that is counted
       == refusal(1, "a.mite: the code needs 6 words, but the chip has 5")
   })
 }
+
+const threes = "96 96 74 74 73 73 72 72 71 71 70 70 69 69 68 68 67 67 66 66 66 65 65 65"
+const fours = "216 208 72 72 69 68 66 65 64 63 62 62 60 59 58 58 57 57 55 55 54 53 52 52 52 51"
+
+test "arrays that fit three or four to a bank are built" with scenarios {
+  var source = ""
+  for i, size in each(threes, fours).words().list() { source.add("var v{i + 1}[{size}]\n") }
+
+  with_tool(() => {
+    chip = "--banks 8 --bank-size 256"
+    expect build_source("{source}out\nhalt\n", "{chip} --words 1")
+      == refusal(1, "a.mite: the code needs 2 words, but the chip has 1")
+    expect run_command("build a.mite -o a.bin {chip}").exit_code == 0
+  })
+}
