@@ -145,3 +145,43 @@ test "full banks and shared bytes that were cut into pieces are put back togethe
   rng.shuffle(edit sizes)
   expect layout.lay_out(largest, sizes, pack(largest, unmarked(sizes))) is not none
 }
+
+// Cuts `bytes` into about `count` variables. Each is within `unevenness` of an even share.
+fn pieces_of(bytes: Size, count: Size, unevenness: F64, edit rng: random.Rng) -> List<Variable> {
+  var sizes = List<BankSize>(), left = Int(bytes)
+  for remaining in reverse 1..=min(count, bytes) {
+    even = left / remaining
+    spread = (F64(even) * unevenness).to_int() else panic("it's at most a bank")
+    size = if remaining == 1 { left } else { rng.between(even - spread, even + spread) }
+    if size == 0 { continue }
+    sizes.push(size)
+    left -= size
+  }
+
+  unmarked(sizes)
+}
+
+// With no steps, the promise can't rest on a search that happens to end in time.
+test "variables that leave a sixteenth of every bank empty are never refused" (seed: u64) {
+  set_time_limit(120s)
+  var rng = random.new(seed)
+  for _ in 0..50 {
+    bank_size = [256, rng.between(1, 256)][rng.below(2)]
+    shared = [0, rng.below(bank_size)][rng.below(2)]
+    roomy = Chip { banks: [8, rng.between(2, 8)][rng.below(2)], bank_size, shared }
+    (count, unevenness) = (rng.between(2, 7), [0.05, 0.2, 0.9][rng.below(3)])
+    var variables = pieces_of(shared, rng.between(1, 12), unevenness, edit rng)
+    for edit variable in variables { variable.is_marked = rng.chance(0.1) }
+    for _ in 0..roomy.banks {
+      bytes = roomy.own_size() - roomy.own_size() / 16
+      variables.append(
+        pieces_of(bytes, [count, rng.between(1, 14)][rng.below(2)], unevenness, edit rng)
+      )
+    }
+
+    rng.shuffle(edit variables)
+    homes = pack(roomy, variables, max_steps: 0)
+    expect layout.lay_out(roomy, variables.map(it => it.size), homes) is not none
+    for i, variable in variables { expect homes[i] is none or not variable.is_marked }
+  }
+}
