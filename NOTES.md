@@ -5,6 +5,9 @@
   would leave the last value in it, and change what firmware such as `var n = 5`, `add n`, `out`
   does. Rule 4 comes first, so for now `build` also adds a `load 0`, but only where the firmware
   could tell.
+- What's a sixteenth of a bank that has shared bytes, in rule 13? For now it's a sixteenth of the
+  bank's own bytes, rounded down, and the shared bytes may be full. So empty shared bytes don't count
+  toward it.
 
 ## Rules that must always hold
 1. A shared variable has one value whichever bank is selected. Every other access happens with its
@@ -24,6 +27,8 @@
 11. When the chip first reaches my first instruction, every variable holds its starting value.
 12. Firmware with no starting value other than zero gets the same image, listing and report as it
     does without them, byte for byte.
+13. Variables that would fit with a sixteenth of every bank left empty are never refused for lack of
+    memory.
 
 ## Other rules
 - The code that sets starting values runs once. A jump or a call to the first instruction lands
@@ -70,9 +75,8 @@
   variables in their declared order. That order shares only the marked variables, and puts each of
   the others in the first bank with room. The report leaves that row out if that order doesn't fit.
 - The search for a placement is quick, with no option to search for longer. If large arrays fill
-  nearly every byte, it may add many more switches than the best placement would, or give up on a
-  fit after a few seconds. It says so if it gives up, and never claims that there's no fit unless
-  there's none.
+  nearly every byte, it may add many more switches than the best placement would. It says so if it
+  gives up on a fit, and never claims that there's no fit unless there's none.
 - In large firmware, the search may miss a group of variables that only saves words if all of it is
   shared. A chip with more shared bytes may also get longer code than one with fewer, though never
   longer than one with none, if no variable is marked.

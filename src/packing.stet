@@ -3,6 +3,7 @@
 // A bin is a bank's number, or the one after the last bank's, which stands for the shared bytes.
 import ./firmware { Variable }
 import ./isa { BankSize, Chip, Home }
+import ./roomy
 
 pub type NoRoom =
   | marked_left_over(variable: Size)  // The first marked variable that doesn't fit.
@@ -11,7 +12,7 @@ pub type NoRoom =
   | no_arrangement
   | gave_up
 
-// Enough for about a second. Bin packing is NP-hard, so without a limit a build could hang.
+// Enough for a few seconds. Bin packing is NP-hard, so without a limit a build could hang.
 const max_search_steps = 1_000_000_000
 
 // Shares the marked variables, and puts each of the others in the first bank that has room, as a
@@ -59,7 +60,8 @@ fn first_fit(chip: Chip, sizes: [BankSize], take placed: List<Size>) -> List<Siz
   bins
 }
 
-// Returns a home for each variable. Only `gave_up` leaves it open whether they could fit.
+// Returns a home for each variable. Only `gave_up` leaves it open whether they could fit, and it
+// never fails if they'd fit with a sixteenth of each bank's own bytes empty.
 pub fn pack(chip: Chip, variables: [Variable], max_steps: Size = max_search_steps) -> List<Home>
     fails NoRoom {
   claim if succeeds and in_declared_order(chip, variables) is some(declared) { result == declared }
@@ -105,23 +107,37 @@ fn without_marked(chip: Chip, variables: [Variable]) -> Chip fails NoRoom {
   Chip { banks: chip.banks, bank_size: chip.own_size() + left, shared: left }
 }
 
-// Small variables can be arranged in so many ways that they'd swamp the search. So it's only given
-// the largest few, and more of them each time that the rest don't fit in the gaps.
 fn pack_sorted(chip: Chip, sizes: [BankSize], max_steps: Size) -> List<Size> fails NoRoom {
   if spare_bytes_of(chip, sizes) < 0 { fail :too_many_bytes }
+  if largest_first(chip, sizes, largest => roomy.fit(chip, largest)) is some(bins) { return bins }
 
-  var bins = first_fit(chip, sizes, []), steps_left = Int(max_steps)
+  var steps_left = Int(max_steps)
+  largest_first(chip, sizes, largest => tight_fit(chip, largest, edit steps_left))
+    else fail :no_arrangement
+}
+
+// Small variables can be arranged in so many ways that they'd swamp a search. So it's only given
+// the largest few, and more of them each time that the rest don't fit in the gaps.
+fn largest_first<E>(
+  chip: Chip,
+  sizes: [BankSize],
+  search: fn([BankSize]) -> List<Size>? fails E,
+) -> List<Size>? {
+  var bins = first_fit(chip, sizes, [])
   while bins.size < sizes.size {
-    largest = sizes[..bins.size + 1]
-    var search = Search { chip, sizes: largest, bins: List.filled(largest.size, none), steps_left }
-    if not search.run() { fail :no_arrangement }
-
-    steps_left = search.steps_left
-    found = search.bins.map(bin => bin else panic("a search that succeeds places everything"))
-    bins = first_fit(chip, sizes, found)
+    bins = first_fit(chip, sizes, try search(sizes[..bins.size + 1]))
   }
 
   bins
+}
+
+// Returns none only if there's no fit at all.
+fn tight_fit(chip: Chip, sizes: [BankSize], edit steps_left: Int) -> List<Size>? fails NoRoom {
+  var search = Search { chip, sizes, bins: List.filled(sizes.size, none), steps_left }
+  if not search.run() { return none }
+
+  steps_left = search.steps_left
+  search.bins.map(bin => bin else panic("a search that succeeds places everything"))
 }
 
 fn spare_bytes_of(chip: Chip, sizes: [BankSize]) -> Int {

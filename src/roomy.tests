@@ -1,0 +1,50 @@
+import random
+
+// Tries every bin for every variable, but only one of the bins that have the same room.
+fn can_fit(sizes: [BankSize], room: [Int]) -> Bool {
+  size = sizes.first() else return true
+  for bin, free in room {
+    if free < size or room[..bin].has(free) { continue }
+    var left = copy room
+    left[bin] -= size
+    if can_fit(sizes[1..], left) { return true }
+  }
+
+  false
+}
+
+test "what it finds fits, and it finds nothing only if no placement is roomy" (seed: u64) {
+  var rng = random.new(seed)
+  for _ in 0..50 {
+    (own, shared) = (rng.between(4, 128), [0, rng.below(128)][rng.below(2)])
+    chip = Chip { banks: rng.between(2, 3), bank_size: own + shared, shared }
+    roomy = List.filled(chip.banks, own - own / 16) + [shared]
+    var sizes = List<BankSize>(), spare = roomy.sum()
+    while sizes.size < 10 and spare > 0 {
+      size = min(rng.between(own / 4, own * 2 / 3), spare)
+      sizes.push(size)
+      spare -= size
+    }
+
+    sizes.sort_by(size => -size)
+    if fit(chip, sizes) is some(bins) {
+      var room = List.filled(chip.banks, own) + [shared]
+      for rank, bin in bins { room[bin] -= sizes[rank] }
+      expect bins.size == sizes.size and room.all(free => free >= 0)
+    } else {
+      expect not can_fit(sizes, roomy)
+    }
+  }
+}
+
+// Most fits have room to spare, so the test above would seldom notice classes that are too wide.
+test "in a roomy bank, equal arrays can all be traded for the largest of their class" {
+  chip = Chip { banks: 2, bank_size: each(1..=256) }
+  for size in 1..=chip.bank_size {
+    count = roomy_bytes(chip) / size
+    for larger in size..=chip.bank_size {
+      if find_classes(chip, [larger, size]).size > 1 { break }
+      expect count * larger <= chip.bank_size
+    }
+  }
+}
