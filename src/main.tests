@@ -561,3 +561,29 @@ test "arrays that fit three or four to a bank are built" with scenarios {
     expect run_command("build a.mite -o a.bin {chip}").exit_code == 0
   })
 }
+
+test "copies between small arrays take no more words on four banks than on two" with scenarios {
+  var source = ""
+  for array in "a[8] b[2] c[6] d[4] e[8] f[2] g[6] h[10]".words() { source.add("var {array}\n") }
+  copies = [
+    ("d", "e", 4),
+    ("g", "e", 6),
+    ("a", "c", 6),
+    ("d", "a", 4),
+    ("d", "c", 4),
+    ("e", "g", 6),
+    ("d", "h", 4),
+    ("c", "g", 6),
+  ]
+
+  for (origin, target, count) in copies {
+    for i in 0..count { source.add("load {origin}[{i}]\nstore {target}[{i}]\n") }
+  }
+
+  with_tool(() => {
+    chip = each("--banks 2", "")
+    expect build_source("{source}halt\n", "--words 88 {chip}")
+      == refusal(1, "a.mite: the code needs 89 words, but the chip has 88")
+    expect run_command("build a.mite -o a.bin --words 89 {chip}").exit_code == 0
+  })
+}
