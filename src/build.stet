@@ -2,7 +2,7 @@
 import ./emit
 import ./firmware { Firmware, Statement }
 import ./image { Image }
-import ./isa { Bank, Chip, Home }
+import ./isa { Bank, BankCount, Chip, Home }
 import ./layout
 import ./nesting { Nesting }
 import ./packing
@@ -111,6 +111,21 @@ pub fn shared_bytes_cost_no_words(source: Firmware, chip: Chip, max_words: WordC
   plain = build(source, chip.without_shared(), max_words) catch _ { return true }
   built = build(source, chip, max_words) catch _ { return false }
   built.program.image.code.size <= plain.program.image.code.size
+}
+
+// Another theorem. Firmware that builds for a chip also builds with more banks, and is no longer.
+pub fn more_banks_cost_no_words(
+  source: Firmware,
+  chip: Chip,
+  more_banks: BankCount,
+  max_words: WordCount,
+) -> Bool {
+  proved require more_banks >= chip.banks
+  claim result
+
+  small = build(source, chip, max_words) catch _ { return true }
+  large = build(source, Chip { ..chip, banks: more_banks }, max_words) catch _ { return false }
+  large.program.image.code.size <= small.program.image.code.size
 }
 
 // Returns the size of the startup code and the firmware, when they're too long to be joined. The
