@@ -29,6 +29,8 @@
     does without them, byte for byte.
 13. Variables that would fit with a sixteenth of every bank left empty are never refused for lack of
     memory.
+14. More banks never cost words. Firmware that builds for a chip also builds for the same chip with
+    more banks, and is no longer.
 
 ## Other rules
 - The code that sets starting values runs once. A jump or a call to the first instruction lands
@@ -74,9 +76,10 @@
 - The same firmware and chip always give the same image, and it's never longer than with the
   variables in their declared order. That order shares only the marked variables, and puts each of
   the others in the first bank with room. The report leaves that row out if that order doesn't fit.
-- The search for a placement is quick, with no option to search for longer. If large arrays fill
-  nearly every byte, it may add many more switches than the best placement would. It says so if it
-  gives up on a fit, and never claims that there's no fit unless there's none.
+- There's no option to search for a placement for longer. The search may miss the best one, and by
+  many switches if arrays are large for their banks. It says so if it gives up on a fit, and never
+  claims that there's no fit unless there's none.
+- The last banks are left empty if the search finds shorter code without them.
 - In large firmware, the search may miss a group of variables that only saves words if all of it is
   shared. A chip with more shared bytes may also get longer code than one with fewer, though never
   longer than one with none, if no variable is marked.

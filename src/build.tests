@@ -227,6 +227,22 @@ test "firmware that just fits in its words still does with shared bytes added" (
   expect build(source, chip, words).program.image.code.size <= words
 }
 
+test "firmware that just fits in its words still does with more banks" (seed: u64) {
+  set_time_limit(120s)
+  sample = any_sample(seed)
+  words = built_from(sample).program.image.code.size
+  chip = sample.chip.with_banks(min(sample.chip.banks + 1 + Int(seed % 3), isa.max_banks))
+  built = build(firmware.parse(sample.text), chip, words).program
+  expect built.image.chip == chip and built.image.code.size <= words
+  expect_same_run(sample.text, built.image, sample.input, 500)
+}
+
+// Two banks would have too few bytes.
+test "a lack of room is that of the whole chip" {
+  source = firmware.parse("var a[3]\nvar b[3]\nvar c[3]\nvar d[3]\nhalt")
+  expect build(source, small_chip, isa.max_words) fails packing.NoRoom(:no_arrangement)
+}
+
 test "switches count against program memory" {
   source = firmware.parse("var a[4]\nvar b\ninc a\ninc b\nhalt")
   expect build(source, small_chip, 4).program.image.code.size == 4

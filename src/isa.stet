@@ -35,6 +35,8 @@ pub fn Chip.without_shared(self) -> Chip {
   Chip { banks: @banks, bank_size: @own_size() }
 }
 
+pub fn Chip.with_banks(self, banks: BankCount) -> Chip { Chip { ..self, banks } }
+
 // A variable's bank, or none if it's in the shared bytes.
 pub type Home = Bank?
 

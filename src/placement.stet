@@ -2,12 +2,13 @@
 //
 // Finding the very best is hypergraph partitioning, which is NP-hard, so this takes the best of a
 // few good tries.
+import parallel
 import random
 import ./affinity { Affinity }
 import ./annealing
 import ./emit
 import ./firmware { Firmware }
-import ./isa { Bank, Chip, Home }
+import ./isa { Bank, BankCount, Chip, Home }
 import ./packing
 import ./sharing
 import ./switches
@@ -17,15 +18,62 @@ const tries = 4
 // A home for each variable, and the size of the code that they lead to.
 pub data Placement { homes: List<Home>, words: Size }
 
+type Outcome = placed(Placement) | refused(packing.NoRoom)
+
+// A search may do better with fewer banks, so there's one for each count, up to the chip's. A tie
+// goes to the most banks, and so a refusal is the whole chip's.
 pub fn choose(source: Firmware, chip: Chip) -> Placement fails packing.NoRoom {
-  claim if packing.pack(chip, source.variables) returns start {
-    succeeds and result.words == count_words(source, improve(source, chip, start))
-  } else {
-    fails
+  // It's the shortest that any of those searches found, and only fails if they all did.
+  claim every banks in 2..=chip.banks {
+    if search(source, chip.with_banks(banks)) is :placed(found) {
+      succeeds and result.words <= found.words
+    }
   }
 
-  homes = improve(source, chip, packing.pack(chip, source.variables))
-  Placement { homes, words: count_words(source, homes) }
+  claim if succeeds {
+    any banks in 2..=chip.banks { search(source, chip.with_banks(banks)) == :placed(result) }
+  }
+
+  claim if succeeds { result.words == count_words(source, result.homes) }
+  claim if packing.in_declared_order(chip, source.variables) is some(declared) {
+    succeeds and result.words <= count_words(source, declared)
+  }
+
+  outcomes = parallel.filled_by(chip.banks - 1, unused => {
+    search(source, chip.with_banks(chip.banks - unused))
+  })
+
+  best = outcomes.min_by(it => if it is :placed(found) { found.words } else { Int.max_value() })
+  match best else panic("a chip has at least two banks") {
+    :placed(found) => found
+    :refused(reason) => fail reason
+  }
+}
+
+fn search(source: Firmware, chip: Chip) -> Outcome {
+  claim if packing.pack(chip, source.variables) returns start {
+    result is :placed(found)
+      and found.words == count_words(source, found.homes)
+      and found.words == count_words(source, improve(source, chip, start))
+  } else {
+    result is :refused(_)
+  }
+
+  start = packing.pack(chip, source.variables) catch reason { return :refused(reason) }
+  homes = improve(source, chip, start)
+  :placed(Placement { homes, words: count_words(source, homes) })
+}
+
+pub proof fn more_banks_cost_no_words(source: Firmware, chip: Chip, more_banks: BankCount) {
+  require more_banks >= chip.banks
+  claim if choose(source, chip) returns _ {
+    choose(source, chip.with_banks(more_banks)) never fails
+  }
+
+  claim if choose(source, chip) returns small
+      and choose(source, chip.with_banks(more_banks)) returns large {
+    large.words <= small.words
+  }
 }
 
 pub proof fn shared_bytes_cost_no_words(source: Firmware, chip: Chip) {
@@ -34,6 +82,23 @@ pub proof fn shared_bytes_cost_no_words(source: Firmware, chip: Chip) {
   claim if choose(source, chip.without_shared()) returns plain
       and choose(source, chip) returns found {
     found.words <= plain.words
+  }
+
+  prove every banks in 2..=chip.banks {
+    if search(source, chip.without_shared().with_banks(banks)) returns :placed(plain)
+        and search(source, chip.with_banks(banks)) returns outcome {
+      outcome is :placed(found) and found.words <= plain.words
+    }
+  } by {
+    shared_bytes_cost_a_search_no_words(source, chip.with_banks(banks))
+  }
+}
+
+proof fn shared_bytes_cost_a_search_no_words(source: Firmware, chip: Chip) {
+  require every variable in source.variables { not variable.is_marked }
+  claim if search(source, chip.without_shared()) returns :placed(plain)
+      and search(source, chip) returns outcome {
+    outcome is :placed(found) and found.words <= plain.words
   }
 
   // Both start from the same homes, and `improve` can always fall back on the same banks.
