@@ -43,6 +43,11 @@ pub fn choose(source: Firmware, chip: Chip) -> Placement fails packing.NoRoom {
     search(source, chip.with_banks(chip.banks - unused))
   })
 
+  // The first claim takes a long search without this.
+  prove every banks in 2..=chip.banks {
+    outcomes[chip.banks - banks] == search(source, chip.with_banks(banks))
+  }
+
   best = outcomes.min_by(it => if it is :placed(found) { found.words } else { Int.max_value() })
   match best else panic("a chip has at least two banks") {
     :placed(found) => found
@@ -54,14 +59,22 @@ fn search(source: Firmware, chip: Chip) -> Outcome {
   claim if packing.pack(chip, source.variables) returns start {
     result is :placed(found)
       and found.words == count_words(source, found.homes)
-      and found.words == count_words(source, improve(source, chip, start))
+      and found.words == count_words(source, improve_if_useful(source, chip, start))
   } else {
     result is :refused(_)
   }
 
   start = packing.pack(chip, source.variables) catch reason { return :refused(reason) }
-  homes = improve(source, chip, start)
+  homes = improve_if_useful(source, chip, start)
   :placed(Placement { homes, words: count_words(source, homes) })
+}
+
+// If the variables fill at most half of the banks' bytes, then in any placement some two banks
+// could be merged, which never adds a switch. So that's left to the search with one bank fewer.
+fn improve_if_useful(source: Firmware, chip: Chip, start: [Home]) -> List<Home> {
+  bytes = source.variables.sum(it => if it.is_marked { 0 } else { Int(it.size) })
+  if chip.banks > 2 and 2 * bytes <= chip.banks * chip.own_size() { return start }
+  improve(source, chip, start)
 }
 
 pub proof fn more_banks_cost_no_words(source: Firmware, chip: Chip, more_banks: BankCount) {

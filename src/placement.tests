@@ -78,6 +78,15 @@ test "on small firmware, no placement is better" {
   expect sizes_before_and_after(source, small_chip).1 == fewest_words(source, small_chip)
 }
 
+// The variables fill 10 of 32 bytes, so only the searches with up to four banks are made. The
+// search doesn't promise the best, so the seeds are fixed.
+test "on a chip that's mostly empty, the placement is as good as any in four banks" {
+  set_time_limit(120s)
+  source = firmware.parse(model.random_source(u64(each(0..10)), true))
+  best = fewest_words(source, Chip { banks: 4, bank_size: 4 }) else panic("it fits in three")
+  expect choose(source, Chip { banks: 8, bank_size: 4 }).words <= best
+}
+
 // These only fit as a, d and a two-byte array in one bank, and the rest in the other.
 test "arrays that only fit apart from those they're used with are still placed" {
   arrays = "var a[5]\nvar b[4]\nvar c[4]\nvar d[3]\nvar e[2]\nvar f[2]\n"
