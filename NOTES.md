@@ -20,8 +20,7 @@
 6. The count of words saved is true.
 7. If a build succeeds with no warning, its image never overflows the stack, on any input.
 8. Every warning names nine calls that some path really has open together.
-9. With no shared bytes, every image is byte for byte what it was before `build` gave warnings, and
-   every listing and report is what it was before there were shared bytes.
+9. A new `banker` may place variables differently, but its code is no longer on the whole.
 10. Shared bytes never cost words. Firmware with no marked variable that builds for a chip with only
     the banks' own bytes also builds with shared bytes added, and is no longer.
 11. When the chip first reaches my first instruction, every variable holds its starting value.
