@@ -81,9 +81,10 @@ test "starting values are refused at their line" {
   expect complaint("var a = 0 0") == "1: `a` has 1 byte, but 2 values"
   expect complaint("var a\nvar b = 255\nvar c = 256\nhalt") == "3: `256` isn't from 0 to 255"
   expect complaint("var a = -1") == "1: can't read `-1` as a number"
-  expect complaint("var a = late\nconst late = 1\nhalt") == "1: `late` isn't declared"
+  expect complaint("var a = late\nconst late = 1\nhalt")
+    == "1: `late` has to be declared before this line"
   expect complaint("var a\nvar b = a") == "2: can't read `a` as a number"
-  expect complaint("var a[2] = 1 shared") == "1: `shared` isn't declared"
+  expect complaint("var a[2] = 1 shared") == "1: {var_form}"
   expect complaint("var a = 1") == "1: there are no instructions"
 }
 
@@ -102,6 +103,9 @@ test complaint {
   "var x"                     => "1: `x` can't be a name"
   "2go: halt"                 => "1: `2go` can't be a name"
   "var a b"                   => "1: {var_form}"
+  "var a=5"                   => "1: {var_form}"
+  "var a[2]=3"                => "1: {var_form}"
+  "var a[]"                   => "1: {var_form}"
   "const a 1"                 => "1: expected const NAME = VALUE"
   "var a[0]"                  => "1: an array has 1 to 256 bytes"
   "var a[257]"                => "1: an array has 1 to 256 bytes"
@@ -119,6 +123,8 @@ test complaint {
   "bank 1"                    => "1: leave bank switches out, since they're added for you"
   "load"                      => "1: `load` isn't an instruction"
   "fly 1"                     => "1: `fly 1` isn't an instruction"
+  "top: var b"                => "1: `var b` isn't an instruction"
+  "a: b: halt"                => "1: `b: halt` isn't an instruction"
   ['\n', 0xFF]                => "2: this line isn't UTF-8"
 }
 

@@ -587,3 +587,16 @@ test "copies between small arrays take no more words on four banks than on two" 
     expect run_command("build a.mite -o a.bin --words 89 {chip}").exit_code == 0
   })
 }
+
+test "a refusal names the mistake that was made" with scenarios {
+  form = "expected var NAME[SIZE] shared = VALUE ..., with only NAME required"
+  (source, message) = each(
+    ("var b\nvar a = 5 shared\nhalt\n", form),
+    ("var b\nvar a = n\nconst n = 2\nhalt\n", "`n` has to be declared before this line"),
+    ("in\ntop: var b\nhalt\n", "`var b` isn't an instruction"),
+  )
+
+  with_tool(() => {
+    expect build_source(source, "--shared 2") == refusal(1, "a.mite:2: {message}")
+  })
+}
