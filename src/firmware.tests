@@ -128,6 +128,76 @@ test complaint {
   ['\n', 0xFF]                => "2: this line isn't UTF-8"
 }
 
+test "a var line whose parts run together, or are out of order, is shown the whole form" {
+  name = each("a", "a[2]", "a['=']", "a[']']", "a[n]")
+  value = each("5", "'='", "']'", "n")
+  expect complaint("const n = 2\nvar {name} shared = {value}\nhalt") == "none"
+
+  rest = each(
+    "={value}",
+    "= {value}",
+    " ={value}",
+    "={value} shared",
+    " shared={value}",
+    " = {value} shared",
+    " = shared {value}",
+    " shared = {value} shared",
+  )
+
+  expect complaint("const n = 2\nvar {name}{rest}\nhalt") == "2: {var_form}"
+}
+
+test "so is one whose brackets are empty, or run into the next word" {
+  name = each("a[]", "a[]shared", "a[2]shared")
+  expect complaint("var {name}{each("", " shared", " = 1 2")}\nhalt") == "1: {var_form}"
+}
+
+test "a constant that's called shared is a value, and nothing else of that name is" {
+  expect parse("const shared = 7\nvar a[2] = 5 shared\nhalt").variables
+    == [Variable { name: "a", size: 2, values: [5, 7], line: 2 }]
+  expect complaint("var a[2] = 5 shared\nconst shared = 7\nhalt")
+    == "1: `shared` has to be declared before this line"
+
+  other = each("var shared", "shared: in")
+  expect complaint("{other}\nvar a = 5 shared\nhalt") == "2: {var_form}"
+  expect complaint("var a = 5 shared\n{other}\nhalt") == "1: {var_form}"
+}
+
+// Each of these needs `n` to be a constant already.
+const early_uses: List<Text> = ["var a = n", "var a[2] shared = 1 n", "var a[n]", "const m = n"]
+
+test "a name is only called undeclared if no line declares it" {
+  use = early_uses[each(0..early_uses.size)]
+  between = each("", "in\n", "fly away\nvar\n", "; var n\nvar nn\njump n\n")
+  expect complaint("{use}\n{between}halt") == "1: `n` isn't declared"
+  for constant in [
+    "const n = 2",
+    "  const n = 999 ; too large",
+    "const n=2",
+    "const n = 2\nvar n",
+  ] {
+    expect complaint("{use}\n{between}{constant}\nhalt")
+      == "1: `n` has to be declared before this line"
+  }
+
+  for other in ["var n", "var n[2] shared = 1", "n:", "n: out"] {
+    expect complaint("{other}\n{use}\nhalt") == "2: can't read `n` as a number"
+    expect complaint("{use}\n{between}{other}\nhalt") == "1: can't read `n` as a number"
+  }
+}
+
+test "nor if its own line does" {
+  expect complaint("\u{FEFF}const n = n\nhalt") == "1: `n` has to be declared before this line"
+  expect complaint(each("var n = n", "var n[n]")) == "1: can't read `n` as a number"
+}
+
+test "an unknown instruction is reported ahead of its operand" {
+  mnemonic = each("fly", "var", "const", "b:", "halt", "in", "LOAD")
+  operand = each("1", "a", "top", "missing", "256", "a[9]", "a[", "missing[1]", "'ab'")
+  expect complaint("var a\ntop: {mnemonic} {operand}\nhalt")
+    == "2: `{mnemonic} {operand}` isn't an instruction"
+}
+
 test "the longest firmware" {
   expect complaint("halt\n".repeat(4096)) == "none"
   expect complaint("halt\n".repeat(4097)) == "4097: no Mite holds more than 4096 instructions"
