@@ -65,6 +65,11 @@
 - Firmware has to end with a `jump`, `ret` or `halt` that can't be skipped, and can't use `bank`.
 - Variables, constants and labels share one set of names, and `x` isn't one. A constant has to be
   declared before a `const` or `var` line that uses it. Otherwise the order is free.
+- A name is only refused as undeclared if no line declares it. A constant that comes too late "has
+  to be declared before this line", and a variable or a label gets one refusal wherever it is.
+- A `var` line is shown its whole form if its parts run together, its brackets are empty, or
+  `shared` is among its values and isn't a constant.
+- An unknown instruction is reported ahead of its operand. Only an instruction can follow a label.
 - Lines end with LF or CR LF. Any other line break inside a line, such as a lone CR, is refused,
   even in a comment or in quotes.
 - An array's bare name means its first byte. A fixed index past its end is refused.

@@ -99,20 +99,29 @@ pub fn skips_before(statements: [Statement], at: Size) -> Size {
 pub data Mistake { line: Size, message: Text }
 
 const byte_order_mark = "\u{FEFF}"
+const var_usage = "expected var NAME[SIZE] shared = VALUE ..., with only NAME required"
 
 type Meaning = constant(u8) | variable(Size) | label(Size)
+type Kind = constant | variable | label
+type Operation = compute(Compute) | skip(Test) | update(Update)
 
 // An instruction that's waiting for the names that are declared after it.
 data Pending { line: Size, words: List<Str> }
 
-type Parser { line: Size = 0, names: Map<Text, Meaning> = Map(), variables: List<Variable> = [] }
+type Parser {
+  kinds: Map<Text, Kind>,  // For every name, even one whose line is yet to come.
+  line: Size = 0,
+  names: Map<Text, Meaning> = Map(),
+  variables: List<Variable> = [],
+}
   claim every _, meaning in @names {
     if meaning is :variable(it) { it < @variables.size }
   }
 
 pub fn parse(source: [u8]) -> Firmware fails Mistake {
-  var parser = Parser {}, pending = List<Pending>()
-  for bytes in (source.strip_prefix(byte_order_mark) else source).split('\n') {
+  text = source.strip_prefix(byte_order_mark) else source
+  var parser = Parser { kinds: find_kinds(text) }, pending = List<Pending>()
+  for bytes in text.split('\n') {
     parser.line += 1
     line = bytes.utf8() else fail parser.mistake("this line isn't UTF-8")
     if has_inner_break(line) { fail parser.mistake("end each line with LF or CR LF") }
@@ -138,6 +147,25 @@ pub fn parse(source: [u8]) -> Firmware fails Mistake {
 
   check_end(statements)
   Firmware { variables: parser.variables, statements }
+}
+
+// Returns what each name is first declared as, even by a line that has a mistake. It's only for
+// choosing the words of a refusal.
+fn find_kinds(source: [u8]) -> Map<Text, Kind> {
+  var kinds = Map<Text, Kind>()
+  for bytes in source.split('\n') {
+    line = bytes.utf8_lossy()
+    (word, kind) = match split_words(line) {
+      ["const", first, ..] => (first, Kind.constant)
+      ["var", first, ..] => (first, Kind.variable)
+      [first, ..] if first.strip_suffix(":") is some(name) => (name, Kind.label)
+      else => continue
+    }
+
+    _ = kinds.get_or_insert(word.cut('[').0.cut('=').0, kind)
+  }
+
+  kinds
 }
 
 // Some editors show such a line as two and some as one, so it's unclear where a comment would end.
@@ -197,8 +225,11 @@ fn Parser.declare_variable(edit self, words: [Str]) fails Mistake {
     [_] | [_, "shared"] => words[..0]
     [_, "=", _, ..] => words[2..]
     [_, "shared", "=", _, ..] => words[3..]
-    else => fail @mistake("expected var NAME[SIZE] shared = VALUE ..., with only NAME required")
+    else => fail @mistake(var_usage)
   }
+
+  is_mark_misplaced = written.has("shared") and @kinds.get("shared") != :constant
+  if is_mark_misplaced or is_misshapen(words[0]) { fail @mistake(var_usage) }
 
   (name, subscript) = @split_subscript(words[0])
   number = if subscript is some(text) { @number(text) } else { 1 }
@@ -210,6 +241,12 @@ fn Parser.declare_variable(edit self, words: [Str]) fails Mistake {
 
   @variables.push(Variable { name, size, is_marked, values, line: @line })
   @declare(name, :variable(@variables.size - 1))
+}
+
+// Whether a variable's NAME[SIZE] has empty brackets, or runs on into the rest of its line.
+fn is_misshapen(word: Str) -> Bool {
+  unquoted = word.replace("'='", "0").replace("']'", "0")
+  unquoted.has('=') or unquoted.ends_with("[]") or (unquoted.has(']') and not word.ends_with("]"))
 }
 
 fn Parser.declare(edit self, name: Str, meaning: Meaning) fails Mistake {
@@ -242,25 +279,29 @@ fn Parser.statement(self, words: [Str], statement_count: Size) -> Statement fail
     ["jump", label] => :jump(@target(label, statement_count))
     ["call", label] => :call(@target(label, statement_count))
     ["bank", ..] => fail @mistake("leave bank switches out, since they're added for you")
-    [mnemonic, operand] => return @statement_with_operand(mnemonic, operand)
+    [mnemonic, operand] if find_operation(mnemonic) is some(operation) =>
+      return @statement_with_operand(operation, operand)
     else => fail @mistake("`{words.join(" ")}` isn't an instruction")
   }
 
   Statement { instruction, line: @line }
 }
 
-fn Parser.statement_with_operand(self, mnemonic: Str, word: Str) -> Statement fails Mistake {
+fn find_operation(mnemonic: Str) -> Operation? {
+  if Compute.all.first_where(it => it.mnemonic == mnemonic) is some(row) { return :compute(row) }
+  if Test.all.first_where(it => it.mnemonic == mnemonic) is some(row) { return :skip(row) }
+  :update(try Update.all.first_where(it => it.mnemonic == mnemonic))
+}
+
+fn Parser.statement_with_operand(self, operation: Operation, word: Str) -> Statement fails Mistake {
   (operand, variable) = @operand(word)
-  instruction: Instruction = if Compute.all.first_where(it => it.mnemonic == mnemonic)
-      is some(row) {
-    :compute(row, operand)
-  } else if Test.all.first_where(it => it.mnemonic == mnemonic) is some(row) {
-    :skip(row, operand)
-  } else if Update.all.first_where(it => it.mnemonic == mnemonic) is some(row) {
-    :memory(cell) = operand else fail @mistake("{mnemonic} needs a variable")
-    :update(row, cell)
-  } else {
-    fail @mistake("`{mnemonic} {word}` isn't an instruction")
+  instruction: Instruction = match operation {
+    :compute(row) => :compute(row, operand)
+    :skip(row) => :skip(row, operand)
+    :update(row) => {
+      :memory(cell) = operand else fail @mistake("{row.mnemonic} needs a variable")
+      :update(row, cell)
+    }
   }
 
   Statement { instruction, variable, line: @line }
@@ -305,7 +346,13 @@ fn Parser.byte(self, word: Str) -> u8 fails Mistake {
 fn Parser.number(self, word: Str) -> Int fails Mistake {
   if word.bytes is ['\'', character, '\''] { return character }
   if @names.get(word) is some(:constant(value)) { return value }
-  if is_name(word) and not @names.has(word) { fail @mistake("`{word}` isn't declared") }
+  if is_name(word) {
+    kind = @kinds.get(word) else fail @mistake("`{word}` isn't declared")
+    if kind is :constant {
+      fail @mistake("`{word}` has to be declared before this line")
+    }
+  }
+
   value = if word.strip_prefix("0x") is some(hex) {
     hex.parse_digits(16)
   } else {
