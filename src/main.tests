@@ -81,7 +81,7 @@ test "build says why it refuses, and leaves the old image" with scenarios {
     expect read_file("a.bin") == "old"
 
     expect run_command("build a.mite -o ./a.mite")
-      == refusal(1, "the image would replace the firmware")
+      == refusal(2, "the image would replace the firmware")
     expect read_file("a.mite") == "halt"
   })
 }
@@ -230,7 +230,7 @@ test "a build that writes no image gives no warning" with scenarios {
     expect build_source(nine_deep, "--words 20")
       == refusal(1, "a.mite: the code needs 21 words, but the chip has 20")
     expect run_command("build a.mite -o a.mite")
-      == refusal(1, "the image would replace the firmware")
+      == refusal(2, "the image would replace the firmware")
     expect run_command("build a.mite -o missing/a.bin")
       == refusal(2, `"missing/a.bin": no such file or folder`)
   })
