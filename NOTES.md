@@ -91,3 +91,4 @@
   If starting values push a label past the largest chip's last word, the search leaves their stores
   out, though N counts them and their switches.
 - A build that's refused leaves an existing image alone, and the image can't replace the firmware.
+  Asking for that is a bad option, and is reported ahead of any mistake in the firmware.

@@ -35,6 +35,8 @@ RunOptions is cli.Cli
 // The message says what's wrong with the firmware or the image.
 data Refused { message: Text }
 
+data WouldReplaceFirmware {}
+
 // The only file that's written is the image of a build that passed its checks.
 claim before io.save(_, bytes, _) {
   any build.build(_, _, _) returned built { bytes == image.encode(built.program.image) }
@@ -67,12 +69,10 @@ fn build_image(file: cli.File, options: BuildOptions) {
 
   claim before Log.line(_) { io.save returned _ }
 
+  if io.is_same_file(file.path(), options.out.path()) { fail WouldReplaceFirmware {} }
+
   source = firmware.parse(io.read(file.path())) catch firmware.Mistake(mistake) {
     fail Refused { message: "{file.path()}:{mistake.line}: {mistake.message}" }
-  }
-
-  if io.is_same_file(file.path(), options.out.path()) {
-    fail Refused { message: "the image would replace the firmware" }
   }
 
   chip = Chip { banks: options.banks, bank_size: options.bank_size, shared: options.shared }
@@ -171,6 +171,7 @@ fn main() -> u8 {
   } catch e {
     return match e {
       Refused(refused) => io.report(1, "banker: {system.unquoted_line(refused.message)}")
+      WouldReplaceFirmware(_) => io.report(2, "banker: the image would replace the firmware")
       io.Error(error) => io.report(2, "banker: {error}")
     }
   }
