@@ -600,3 +600,22 @@ test "a refusal names the mistake that was made" with scenarios {
     expect build_source(source, "--shared 2") == refusal(1, "a.mite:2: {message}")
   })
 }
+
+test "the words saved are written as the table writes them" with scenarios {
+  with_tool(() => {
+    expect build_source("var a\n{"inc a\n".repeat(1200)}halt\n", "--words 4096").stdout == """
+      bank 0  1/32 bytes  a
+      bank 1  0/32 bytes
+      bank 2  0/32 bytes
+      bank 3  0/32 bytes
+
+                                   switches  words
+      a switch for every access        1200   2401
+      variables in declared order         0   1201
+      this build                          0   1201
+
+      saved 1200 of 2401 words (50.0%)
+
+      """
+  })
+}
