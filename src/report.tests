@@ -85,6 +85,11 @@ test "and so it is with shared bytes" (seed: u64) {
   expect_real_counts(samples.short_with_shared(seed))
 }
 
+test "and with thousands of words" {
+  set_time_limit(120s)
+  expect_real_counts(samples.long(u64(each(0..3))))
+}
+
 fn expect_real_counts(sample: samples.Sample) {
   source = firmware.parse(sample.text)
   built = build.build(source, sample.chip, isa.max_words)
