@@ -36,8 +36,9 @@ fn savings(built: Build) -> Text {
 
   saved = built.naive.words - actual.words
   percent = 100.0 * F64(saved) / F64(built.naive.words)
+  noun = if built.naive.words == 1 { "word" } else { "words" }
   unicode.format_table(rows, [:left, :right, :right])
-    + "\nsaved {saved} of {built.naive.words.with_noun("word", "words")} ({percent.to_fixed(1)}%)\n"
+    + "\nsaved {saved} of {built.naive.words} {noun} ({percent.to_fixed(1)}%)\n"
 }
 
 fn row(title: Str, cost: Cost) -> List<Text> { [title, "{cost.switches}", "{cost.words}"] }
