@@ -1,10 +1,6 @@
 # Notes
 
 ## Open questions
-- Should A still be zero at the first instruction when there are starting values? Their `load`s
-  would leave the last value in it, and change what firmware such as `var n = 5`, `add n`, `out`
-  does. Rule 4 comes first, so for now `build` also adds a `load 0`, but only where the firmware
-  could tell.
 - What's a sixteenth of a bank that has shared bytes, in rule 13? For now it's a sixteenth of the
   bank's own bytes, rounded down, and the shared bytes may be full. So empty shared bytes don't count
   toward it.
@@ -34,8 +30,9 @@
 ## Other rules
 - The code that sets starting values runs once. A jump or a call to the first instruction lands
   after it. A variable gets its value even if it's declared after the code, or is never used.
-- That code ends with `load 0` if some path can use A before a `load` or an `in` has set it. In the
-  listing, that word has the line of the last `var` that was stored to.
+- A is zero at the first instruction. So that code ends with `load 0`, but only if some path can use
+  A before a `load` or an `in` has set it. In the listing, that word has the line of the last `var`
+  that was stored to.
 - "Certain" means on every path, where any skip may go either way and a `ret` goes back to its own
   call. Neither the values of variables nor the stack's limit cut a path short.
 - `build` warns, and doesn't refuse, if one of those paths makes a call while 8 are still open.
