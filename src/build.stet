@@ -123,10 +123,6 @@ pub fn more_banks_cost_no_words(
   proved require more_banks >= chip.banks
   claim result
 
-  proof if startup.prepend(source) is some(whole) {
-    placement.more_banks_cost_no_words(whole, chip, more_banks)
-  }
-
   small = build(source, chip, max_words) catch _ { return true }
   large = build(source, chip.with_banks(more_banks), max_words) catch _ { return false }
   large.program.image.code.size <= small.program.image.code.size

@@ -8,7 +8,7 @@ import ./affinity { Affinity }
 import ./annealing
 import ./emit
 import ./firmware { Firmware }
-import ./isa { Bank, BankCount, Chip, Home }
+import ./isa { Bank, Chip, Home }
 import ./packing
 import ./sharing
 import ./switches
@@ -77,18 +77,6 @@ fn improve_if_useful(source: Firmware, chip: Chip, start: [Home]) -> List<Home> 
   improve(source, chip, start)
 }
 
-pub proof fn more_banks_cost_no_words(source: Firmware, chip: Chip, more_banks: BankCount) {
-  require more_banks >= chip.banks
-  claim if choose(source, chip) returns _ {
-    choose(source, chip.with_banks(more_banks)) never fails
-  }
-
-  claim if choose(source, chip) returns small
-      and choose(source, chip.with_banks(more_banks)) returns large {
-    large.words <= small.words
-  }
-}
-
 pub proof fn shared_bytes_cost_no_words(source: Firmware, chip: Chip) {
   require every variable in source.variables { not variable.is_marked }
   claim if choose(source, chip.without_shared()) returns _ { choose(source, chip) never fails }
@@ -97,6 +85,7 @@ pub proof fn shared_bytes_cost_no_words(source: Firmware, chip: Chip) {
     found.words <= plain.words
   }
 
+  // Each is the shortest of its searches, so it's enough to compare those, count by count.
   prove every banks in 2..=chip.banks {
     if search(source, chip.without_shared().with_banks(banks)) returns :placed(plain)
         and search(source, chip.with_banks(banks)) returns outcome {
