@@ -2,8 +2,8 @@
 
 ## Open questions
 - What's a sixteenth of a bank that has shared bytes, in rule 13? For now it's a sixteenth of the
-  bank's own bytes, rounded down, and the shared bytes may be full. So empty shared bytes don't count
-  toward it.
+  bank's own bytes, rounded down, and the shared bytes may be full. So empty shared bytes don't
+  count toward it.
 
 ## Rules that must always hold
 1. A shared variable has one value whichever bank is selected. Every other access happens with its

@@ -13,7 +13,8 @@ expect_no_longer() {
 
   words=4096
   for banks in 4 6 8; do
-    timeout 120 "$PROGRAM" build random.mite -o random.bin --banks $banks --words $words "$@" > report
+    timeout 120 "$PROGRAM" build random.mite -o random.bin --banks $banks --words $words "$@" \
+      > report
     words=$(awk '/^this build/ { print $4 }' report)
   done
 }
