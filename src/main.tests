@@ -619,3 +619,134 @@ test "the words saved are written as the table writes them" with scenarios {
       """
   })
 }
+
+test "a skip is widened for a switch, and code that no path reaches gets none" with scenarios {
+  with_tool(() => {
+    source = """
+      var a[2]\nvar b[2]\nin\nstore a\ncall show\nskipz a\ninc b[1]\nload b[1]\ncall show\nadd b
+      halt\ninc a\nshow: add '0'\nout\nret
+      """
+
+    expect build_source(source, "--banks 2 --bank-size 2 --listing") == CommandResult {
+      stdout: """
+        000  0002  in          ; line 3
+        001  d000  store [0]   ; line 4, a
+        002  300d  call 00d    ; line 5
+        003  9700  skipnz [0]  ; line 6, a
+        004  2007  jump 007    ; line 6
+        005  1001  bank 1      ; line 7
+        006  d101  inc [1]     ; line 7, b
+        007  1001  bank 1      ; line 8
+        008  5001  load [1]    ; line 8, b
+        009  300d  call 00d    ; line 9
+        00a  5200  add [0]     ; line 10, b
+        00b  0000  halt        ; line 11
+        00c  d100  inc [0]     ; line 12, a
+        00d  4230  add 48      ; line 13
+        00e  0003  out         ; line 14
+        00f  0001  ret         ; line 15
+
+        bank 0  2/2 bytes  a[2]
+        bank 1  2/2 bytes  b[2]
+
+                                     switches  words
+        a switch for every access           6     20
+        variables in declared order         2     16
+        this build                          2     16
+
+        saved 4 of 20 words (20.0%)
+
+        """,
+    }
+
+    expect run_command("run a.bin", input: "\u{5}") == CommandResult { stdout: "51" }
+  })
+}
+
+test "a loop starts after the startup code's load 0, and X past the bank faults" with scenarios {
+  with_tool(() => {
+    source = """
+      var letters[3] = 'a' 'b'\ntop: add letters[x]\nout\nin\nsub '0'\nstore letters[2]
+      index letters[2]\nload 0\njump top
+      """
+
+    expect build_source(source, "--banks 2 --bank-size 3 --listing") == CommandResult {
+      stdout: """
+        000  4061  load 97    ; line 1
+        001  d000  store [0]  ; line 1, letters
+        002  4062  load 98    ; line 1
+        003  d001  store [1]  ; line 1, letters
+        004  4000  load 0     ; line 1
+        005  6200  add [0+x]  ; line 2, letters
+        006  0003  out        ; line 3
+        007  0002  in         ; line 4
+        008  4330  sub 48     ; line 5
+        009  d002  store [2]  ; line 6, letters
+        00a  5102  index [2]  ; line 7, letters
+        00b  4000  load 0     ; line 8
+        00c  2005  jump 005   ; line 9
+
+        bank 0  3/3 bytes  letters[3]
+        bank 1  0/3 bytes
+
+                                     switches  words
+        a switch for every access           5     18
+        variables in declared order         0     13
+        this build                          0     13
+
+        saved 5 of 18 words (27.8%)
+
+        """,
+    }
+
+    fault = refusal(1, "fault at 005: the access is past the end of the bank")
+    expect run_command("run a.bin", input: "103") == CommandResult { ..fault, stdout: "aba" }
+  })
+}
+
+test "startup code that pushes a label past the last word is counted in full" with scenarios {
+  with_tool(() => {
+    source = "var a[4] = 1\nvar b[4] = 2\ninc b\ninc a\njump far\n{"out\n".repeat(4092)}far: halt\n"
+    expect build_source(source, "--banks 2 --bank-size 4 --words 4096")
+      == refusal(1, "a.mite: the code needs 4102 words, but the chip has 4096")
+  })
+}
+
+test "arrays that fill every own and shared byte aren't refused for room" with scenarios {
+  with_tool(() => {
+    source = "var v1[6]\nvar v2[5]\nvar v3[5]\nvar v4[4]\nvar v5[3]\nvar v6[3]\nout\nhalt\n"
+    expect build_source(source, "--banks 2 --bank-size 16 --shared 6 --words 1")
+      == refusal(1, "a.mite: the code needs 2 words, but the chip has 1")
+  })
+}
+
+test "an array isn't split between a bank's own bytes and the shared ones" with scenarios {
+  with_tool(() => {
+    source = "var v1[7]\nvar v2[7]\nvar v3[7]\nvar v4[4]\nhalt\n"
+    memory = "3 banks of 10 own bytes plus 2 shared bytes"
+    expect build_source(source, "--banks 3 --bank-size 12 --shared 2")
+      == refusal(1, "a.mite: the arrays can't fit in {memory} unless one straddles two")
+  })
+}
+
+test "a size and a starting value can be a quoted = or ]" with scenarios {
+  with_tool(() => {
+    expect build_source("var a['='] = ']'\nload a\nout\nhalt\n", "--bank-size 64")
+      == CommandResult {
+        stdout: """
+          bank 0  61/64 bytes  a[61]
+          bank 1   0/64 bytes
+          bank 2   0/64 bytes
+          bank 3   0/64 bytes
+
+                                       switches  words
+          a switch for every access           2      7
+          variables in declared order         0      5
+          this build                          0      5
+
+          saved 2 of 7 words (28.6%)
+
+          """,
+      }
+  })
+}
