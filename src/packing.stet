@@ -1,8 +1,7 @@
 // Finds some way to fit the variables into the chip, with no thought for switches.
-//
-// A bin is a bank's number, or the one after the last bank's, which stands for the shared bytes.
 import ./firmware { Variable }
 import ./isa { BankSize, Chip, Home }
+import ./room
 import ./roomy
 
 pub type NoRoom =
@@ -24,9 +23,9 @@ pub fn in_declared_order(chip: Chip, variables: [Variable]) -> List<Home>? {
 
 fn first_fit_unmarked(chip: Chip, variables: [Variable]) -> List<Home>? {
   unmarked = find_unmarked(variables)
-  bins = first_fit(chip, unmarked.map(i => variables[i].size), [])
-  if bins.size < unmarked.size { return none }
-  homes_of(chip, variables.size, unmarked, bins)
+  homes = room.first_fit(chip, unmarked.map(i => variables[i].size), [])
+  if homes.size < unmarked.size { return none }
+  homes_of(variables.size, unmarked, homes)
 }
 
 pub fn marked_bytes(variables: [Variable]) -> Size {
@@ -39,25 +38,11 @@ fn find_unmarked(variables: [Variable]) -> List<Size> {
   List.filled_by(variables.size, i => Size(i)).filter(i => not variables[i].is_marked)
 }
 
-// The variables at `positions` are in `bins`, and the others are shared.
-fn homes_of(chip: Chip, count: Size, positions: [Size], bins: [Size]) -> List<Home> {
+// The variables at `positions` have the `chosen` homes, and the others are shared.
+fn homes_of(count: Size, positions: [Size], chosen: [Home]) -> List<Home> {
   var homes: List<Home> = List.filled(count, none)
-  for i, bin in bins {
-    if bin < chip.banks { homes[positions[i]] = bin }
-  }
-
+  for i, home in chosen { homes[positions[i]] = home }
   homes
-}
-
-// Extends the bins of the first few variables, and stops at a variable that has no room.
-fn first_fit(chip: Chip, sizes: [BankSize], take placed: List<Size>) -> List<Size> {
-  var room = List.filled(chip.banks, Int(chip.own_size())) + [chip.shared], bins = placed
-  for i, size in sizes {
-    if i == bins.size { bins.push(room.find_where(free => free >= size) else break) }
-    room[bins[i]] -= size
-  }
-
-  bins
 }
 
 // Returns a home for each variable. Only `gave_up` leaves it open whether they could fit, and it
@@ -89,8 +74,8 @@ fn pack_unmarked(chip: Chip, variables: [Variable], max_steps: Size) -> List<Hom
   }
 
   order = find_unmarked(variables).sorted_by(i => -variables[i].size)
-  bins = pack_sorted(chip, order.map(i => variables[i].size), max_steps)
-  homes_of(chip, variables.size, order, bins)
+  homes = pack_sorted(chip, order.map(i => variables[i].size), max_steps)
+  homes_of(variables.size, order, homes)
 }
 
 // Returns the memory that the marked variables leave for the others.
@@ -107,9 +92,9 @@ fn without_marked(chip: Chip, variables: [Variable]) -> Chip fails NoRoom {
   Chip { banks: chip.banks, bank_size: chip.own_size() + left, shared: left }
 }
 
-fn pack_sorted(chip: Chip, sizes: [BankSize], max_steps: Size) -> List<Size> fails NoRoom {
-  if spare_bytes_of(chip, sizes) < 0 { fail :too_many_bytes }
-  if largest_first(chip, sizes, largest => roomy.fit(chip, largest)) is some(bins) { return bins }
+fn pack_sorted(chip: Chip, sizes: [BankSize], max_steps: Size) -> List<Home> fails NoRoom {
+  if room.spare_bytes(chip, sizes) < 0 { fail :too_many_bytes }
+  if largest_first(chip, sizes, largest => roomy.fit(chip, largest)) is some(homes) { return homes }
 
   var steps_left = Int(max_steps)
   largest_first(chip, sizes, largest => tight_fit(chip, largest, edit steps_left))
@@ -121,31 +106,40 @@ fn pack_sorted(chip: Chip, sizes: [BankSize], max_steps: Size) -> List<Size> fai
 fn largest_first<E>(
   chip: Chip,
   sizes: [BankSize],
-  search: fn([BankSize]) -> List<Size>? fails E,
-) -> List<Size>? {
-  var bins = first_fit(chip, sizes, [])
-  while bins.size < sizes.size {
-    bins = first_fit(chip, sizes, try search(sizes[..bins.size + 1]))
+  search: fn([BankSize]) -> List<Home>? fails E,
+) -> List<Home>? {
+  var homes = room.first_fit(chip, sizes, [])
+  while homes.size < sizes.size {
+    homes = room.first_fit(chip, sizes, try search(sizes[..homes.size + 1]))
   }
 
-  bins
+  homes
 }
 
 // Returns none only if there's no fit at all.
-fn tight_fit(chip: Chip, sizes: [BankSize], edit steps_left: Int) -> List<Size>? fails NoRoom {
-  var search = Search { chip, sizes, bins: List.filled(sizes.size, none), steps_left }
+fn tight_fit(chip: Chip, sizes: [BankSize], edit steps_left: Int) -> List<Home>? fails NoRoom {
+  var search = Search {
+    chip,
+    sizes,
+    homes: List.filled(sizes.size, none),
+    is_placed: List.filled(sizes.size, false),
+    steps_left,
+  }
+
   if not search.run() { return none }
 
   steps_left = search.steps_left
-  search.bins.map(bin => bin else panic("a search that succeeds places everything"))
+  search.homes
 }
 
-fn spare_bytes_of(chip: Chip, sizes: [BankSize]) -> Int {
-  chip.banks * chip.own_size() + chip.shared - sizes.sum(size => Int(size))
+// A backtracking search that fills one home at a time. Its lists have the largest variable first.
+type Search {
+  chip: Chip,
+  sizes: List<BankSize>,
+  is_placed: List<Bool>,
+  homes: List<Home>,  // These are only filled in once everything fits, which is faster.
+  steps_left: Int,
 }
-
-// A backtracking search that fills one bin at a time. Its lists have the largest variable first.
-type Search { chip: Chip, sizes: List<BankSize>, bins: List<Size?>, steps_left: Int }
 
 // A bank holds only so many arrays of at least a given size. The search is slow to discover that.
 fn Search.has_too_many_large_arrays(self) -> Bool {
@@ -160,24 +154,28 @@ fn Search.has_too_many_large_arrays(self) -> Bool {
 // banks, and the search needs to know early how many bytes they waste.
 fn Search.run(edit self) -> Bool fails NoRoom {
   if @has_too_many_large_arrays() { return false }
-  spare_bytes = spare_bytes_of(@chip, @sizes)
+  spare_bytes = room.spare_bytes(@chip, @sizes)
   if @chip.shared == 0 { return @open_bank(0, spare_bytes) }
-  @fill(@chip.banks, @chip.shared, 0, spare_bytes)
+  @fill(none, @chip.shared, 0, spare_bytes)
 }
 
 // Returns whether what's left fits in the banks from `bank` on, which would leave `spare_bytes`.
 fn Search.open_bank(edit self, bank: Size, spare_bytes: Size) -> Bool fails NoRoom {
   // The empty banks are all alike, so the largest variable may as well go in this one.
-  largest = @bins.find(none) else return true
+  largest = @is_placed.find(false) else return true
   if @sizes[largest] > @chip.own_size() { return false }
-  @bins[largest] = bank
-  if @fill(bank, @chip.own_size() - @sizes[largest], largest + 1, spare_bytes) { return true }
-  @bins[largest] = none
+  @is_placed[largest] = true
+  if @fill(bank, @chip.own_size() - @sizes[largest], largest + 1, spare_bytes) {
+    @homes[largest] = bank
+    return true
+  }
+
+  @is_placed[largest] = false
   false
 }
 
-// Tries each way to use the bin's remaining `room` for variables from rank `first` on.
-fn Search.fill(edit self, bin: Size, room: Size, first: Size, spare_bytes: Size) -> Bool
+// Tries each way to use the home's `free` bytes for variables from rank `first` on.
+fn Search.fill(edit self, home: Home, free: Size, first: Size, spare_bytes: Size) -> Bool
     fails NoRoom {
   @steps_left -= @sizes.size - first + 1
   if @steps_left < 0 { fail :gave_up }
@@ -185,17 +183,21 @@ fn Search.fill(edit self, bin: Size, room: Size, first: Size, spare_bytes: Size)
   var tried_size: BankSize? = none
   for rank in first..@sizes.size {
     size = @sizes[rank]
-    if @bins[rank] is not none or size > room or size == tried_size { continue }
+    if @is_placed[rank] or size > free or size == tried_size { continue }
     tried_size = size
-    @bins[rank] = bin
-    if @fill(bin, room - size, rank + 1, spare_bytes) { return true }
-    @bins[rank] = none
+    @is_placed[rank] = true
+    if @fill(home, free - size, rank + 1, spare_bytes) {
+      @homes[rank] = home
+      return true
+    }
+
+    @is_placed[rank] = false
 
     // What's too large for a bank can't be left out of the shared bytes.
     if size > @chip.own_size() { return false }
   }
 
-  // It never helps to leave a bin that could still take a variable.
-  next_bank = if bin == @chip.banks { 0 } else { bin + 1 }
-  tried_size is none and room <= spare_bytes and @open_bank(next_bank, spare_bytes - room)
+  // It never helps to leave a home that could still take a variable.
+  next_bank = if home is some(bank) { bank + 1 } else { 0 }
+  tried_size is none and free <= spare_bytes and @open_bank(next_bank, spare_bytes - free)
 }

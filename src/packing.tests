@@ -11,10 +11,10 @@ fn unmarked(sizes: [BankSize]) -> List<Variable> {
 }
 
 // Tries every bank for every variable.
-fn can_fit(sizes: [BankSize], room: [Int]) -> Bool {
+fn can_fit(sizes: [BankSize], rooms: [Int]) -> Bool {
   size = sizes.first() else return true
-  for bank, free in room {
-    var left = copy room
+  for bank, free in rooms {
+    var left = copy rooms
     left[bank] -= size
     if free >= size and can_fit(sizes[1..], left) { return true }
   }
@@ -36,7 +36,7 @@ test "and on other chips, whose banks they nearly fill" (seed: u64) {
   other = Chip { banks: rng.between(2, 4), bank_size: rng.between(1, 24) }
   while sizes.size < 9 {
     size = BankSize(rng.between(1, other.bank_size))
-    if size > spare_bytes_of(other, sizes) { break }
+    if size > room.spare_bytes(other, sizes) { break }
     sizes.push(size)
   }
 
@@ -104,9 +104,9 @@ test "with shared bytes too, variables are packed whenever they can be" (seed: u
     (own, shared) = (rng.between(1, 16), rng.between(1, 24))
     sharing = Chip { banks: rng.between(2, 3), bank_size: own + shared, shared }
     var variables = List<Variable>(), sizes = List<BankSize>(), shared_room = shared
-    while sizes.size < 8 and spare_bytes_of(sharing, sizes) > 0 {
+    while sizes.size < 8 and room.spare_bytes(sharing, sizes) > 0 {
       size =
-        BankSize(rng.between(1, min([own, shared][rng.below(2)], spare_bytes_of(sharing, sizes))))
+        BankSize(rng.between(1, min([own, shared][rng.below(2)], room.spare_bytes(sharing, sizes))))
       is_marked = size <= shared_room and rng.chance(0.1)
       if is_marked { shared_room -= size }
       variables.push(Variable { name: "", size, is_marked, line: 1 })

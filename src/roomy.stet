@@ -3,9 +3,9 @@
 //
 // Sizes that are within a sixteenth of each other form a class. A bank in a roomy fit has the room
 // to trade its variables for the largest ones of the same classes, and that only leaves smaller
-// ones for the other bins. So each class can be placed largest first, and a state of the search is
+// ones for the other homes. So each class can be placed largest first, and a state of the search is
 // just how far each has got. There are few enough of those to remember.
-import ./isa { BankSize, Chip }
+import ./isa { BankSize, Chip, Home }
 
 // The variables from rank `next` up to, but not including, `end` have yet to be placed.
 data Class { next: Size, end: Size }
@@ -13,7 +13,7 @@ data Class { next: Size, end: Size }
 type Search {
   chip: Chip,
   sizes: List<BankSize>,
-  bins: List<Size>,  // For each variable that has been placed.
+  homes: List<Home>,  // For each variable that has been placed.
   classes: List<Class>,
   bytes_left: Size,
 
@@ -21,18 +21,18 @@ type Search {
   tried: Map<(Size, List<u16>), Size> = Map(),
 }
 
-// `sizes` has the largest first. Returns a bin for each, numbered as in packing.stet, or none, and
-// then there's no roomy fit. The fit that it returns needn't be roomy.
-pub fn fit(chip: Chip, sizes: [BankSize]) -> List<Size>? {
+// `sizes` has the largest first. Returns a home for each, or none, and then there's no roomy fit.
+// The fit that it returns needn't be roomy.
+pub fn fit(chip: Chip, sizes: [BankSize]) -> List<Home>? {
   var search = Search {
     chip,
     sizes,
-    bins: List.filled(sizes.size, 0),
+    homes: List.filled(sizes.size, none),
     classes: find_classes(chip, sizes),
     bytes_left: sizes.sum(size => Int(size)),
   }
 
-  if search.place_largest(0, chip.shared) { search.bins } else { none }
+  if search.place_largest(0, chip.shared) { search.homes } else { none }
 }
 
 fn roomy_bytes(chip: Chip) -> Size { chip.own_size() - chip.own_size() / 16 }
@@ -66,7 +66,7 @@ fn Search.place_largest(edit self, bank: Size, shared_room: Size) -> Bool {
     @put_back(class)
   }
 
-  if @place(class, @chip.banks, shared_room) is some(room) {
+  if @place(class, none, shared_room) is some(room) {
     if @place_largest(bank, room) { return true }
     @put_back(class)
   }
@@ -87,11 +87,11 @@ fn Search.fill(edit self, bank: Size, room: Size, first: Size, shared_room: Size
   is_full and @place_largest(bank + 1, shared_room)
 }
 
-// Puts the class's next variable in the bin, if it has one that fits, and returns the room left.
-fn Search.place(edit self, class: Size, bin: Size, room: Size) -> Size? {
+// Puts the class's next variable in the home, if it has one that fits, and returns the room left.
+fn Search.place(edit self, class: Size, home: Home, room: Size) -> Size? {
   Class { next, end } = @classes[class]
   if next == end or @sizes[next] > room { return none }
-  @bins[next] = bin
+  @homes[next] = home
   @classes[class].next += 1
   @bytes_left -= @sizes[next]
   room - @sizes[next]

@@ -1,4 +1,5 @@
 import random
+import ./layout
 
 // Tries every bin for every variable, but only one of the bins that have the same room.
 fn can_fit(sizes: [BankSize], room: [Int]) -> Bool {
@@ -27,10 +28,8 @@ test "what it finds fits, and it finds nothing only if no placement is roomy" (s
     }
 
     sizes.sort_by(size => -size)
-    if fit(chip, sizes) is some(bins) {
-      var room = List.filled(chip.banks, own) + [shared]
-      for rank, bin in bins { room[bin] -= sizes[rank] }
-      expect bins.size == sizes.size and room.all(free => free >= 0)
+    if fit(chip, sizes) is some(homes) {
+      expect homes.size == sizes.size and layout.lay_out(chip, sizes, homes) is not none
     } else {
       expect not can_fit(sizes, roomy)
     }
