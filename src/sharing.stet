@@ -2,7 +2,8 @@
 // since what's worth sharing depends on which are together.
 import random
 import ./firmware { Firmware }
-import ./isa { Bank, Chip, Home }
+import ./isa { Bank, BankCount, Chip, Home }
+import ./room { PerHome, Room }
 import ./switches
 import ./tally { Tally }
 
@@ -83,36 +84,41 @@ fn Usage.new(source: Firmware, edit rng: random.Rng) -> Usage {
 
 fn Usage.most_accesses(self) -> Size { @positions.map(it => it.size).max() else 0 }
 
-// A bin is a bank's number, or `shared_bin`. The marked variables never move, so they aren't among
-// the residents. A change's newcomers come last, and aren't evicted by it.
+// The marked variables never move, so they aren't among the residents. A change's newcomers come
+// last, and aren't evicted by it.
 type Plan {
-  tally: Tally,
-  shared_bin: Size,
+  tally: Tally,  // It has each variable's home.
+  bank_count: BankCount,
   sizes: List<Size>,  // For each variable.
-  bins: List<Size>,  // For each variable.
-  residents: List<List<Size>>,  // For each bin.
-  room: List<Int>,  // For each bin. It's negative only partway through a change.
-  newcomers: [Size; isa.max_banks + 1] = [0; isa.max_banks + 1],  // For each bin.
+  residents: PerHome<List<Size>>,
+  newcomers: PerHome<Size>,
+  room: Room,  // A home is only overfull partway through a change.
   undo_log: List<Seat> = [],
   move_count: Int = 0,
 }
 
-// `slot` is the variable's position among the bin's residents.
-data Seat { variable: Size, bin: Size, slot: Size }
+// `slot` is the variable's position among the home's residents.
+data Seat { variable: Size, home: Home, slot: Size }
 
 fn Plan.new(source: Firmware, chip: Chip, homes: [Home]) -> Plan {
-  bins = homes.map(home => if home is some(bank) { Size(bank) } else { Size(chip.banks) })
-  var residents = List.filled(chip.banks + 1, List<Size>())
-  var room = List.filled(chip.banks, Int(chip.own_size())) + [chip.shared]
+  var residents = PerHome { banks: List.filled(chip.banks, List<Size>()), shared: List<Size>() }
+  var room = Room.new(chip)
   for i, variable in source.variables {
-    if not variable.is_marked { residents[bins[i]].push(i) }
-    room[bins[i]] -= variable.size
+    if not variable.is_marked { residents.at(homes[i]).push(i) }
+    room.use(homes[i], variable.size)
   }
 
-  sizes = source.variables.map(variable => Size(variable.size))
-  tally = Tally.new(source.statements, homes)
-  Plan { tally, shared_bin: chip.banks, sizes, bins, residents, room }
+  Plan {
+    tally: Tally.new(source.statements, homes),
+    bank_count: chip.banks,
+    sizes: source.variables.map(variable => Size(variable.size)),
+    residents,
+    newcomers: PerHome { banks: List.filled(chip.banks, Size(0)), shared: 0 },
+    room,
+  }
 }
+
+fn Plan.home(self, variable: Size) -> Home { @tally.homes[variable] }
 
 fn Plan.work(self) -> Int { @tally.work + @move_count * work_per_move }
 
@@ -120,15 +126,15 @@ fn Plan.work(self) -> Int { @tally.work + @move_count * work_per_move }
 fn Plan.rank_shared(edit self, usage: Usage, edit rng: random.Rng) {
   words = @tally.words
   var savings = List.filled(@sizes.size, 0.0)
-  for variable in copy @residents[@shared_bin] {
-    @tally.move(variable, Bank(@bank_near(usage, variable, edit rng)))
+  for variable in copy @residents.shared {
+    @tally.move(variable, @bank_near(usage, variable, edit rng))
     @tally.recount()
     savings[variable] = F64(@tally.words - words) / F64(@sizes[variable])
     @tally.move(variable, none)
   }
 
   @tally.recount()
-  @residents[@shared_bin].sort_by(variable => -savings[variable])
+  @residents.shared.sort_by(variable => -savings[variable])
 }
 
 // Moves a variable, or a few that are used in a row, usually to the shared bytes or to the bank of
@@ -137,19 +143,20 @@ fn Plan.try_a_change(edit self, usage: Usage, temperature: Temperature, edit rng
   old_words = @tally.words
   @move_count += 1
   @undo_log.clear()
-  @newcomers = [0; isa.max_banks + 1]
+  @newcomers.banks.fill(0)
+  @newcomers.shared = 0
 
   variable = @pick_variable(usage, edit rng)
-  old_bin = @bins[variable]
-  bin = match rng.below(8) {
-    0 => rng.below(@shared_bin)
-    1..=3 if old_bin != @shared_bin => @shared_bin
+  old_home = @home(variable)
+  home: Home = match rng.below(8) {
+    0 => rng.below(@bank_count)
+    1..=3 if old_home is not none => none
     else => @bank_near(usage, variable, edit rng)
   }
 
-  @move(variable, bin)
-  if rng.below(4) == 0 { @move_neighbors(usage, variable, old_bin, edit rng) }
-  if @make_room(usage, bin, edit rng) {
+  @move(variable, home)
+  if rng.below(4) == 0 { @move_neighbors(usage, variable, old_home, edit rng) }
+  if @make_room(usage, home, edit rng) {
     if rng.below(2) == 0 and @has_changed_sharing() { @fill_shared(usage, edit rng) }
     @tally.recount()
     heat = if @has_changed_sharing() { temperature.sharing } else { temperature.banks }
@@ -175,96 +182,95 @@ fn Plan.pick_variable(self, usage: Usage, edit rng: random.Rng) -> Size {
 }
 
 fn Plan.has_changed_sharing(self) -> Bool {
-  @undo_log.any(seat => seat.bin == @shared_bin or @bins[seat.variable] == @shared_bin)
+  @undo_log.any(seat => seat.home is none or @home(seat.variable) is none)
 }
 
 // Returns the bank of another variable that's used just before or after this one, or else any bank.
-fn Plan.bank_near(self, usage: Usage, variable: Size, edit rng: random.Rng) -> Size {
-  position = rng.choice(usage.positions[variable]) else return rng.below(@shared_bin)
+fn Plan.bank_near(self, usage: Usage, variable: Size, edit rng: random.Rng) -> Bank {
+  position = rng.choice(usage.positions[variable]) else return rng.below(@bank_count)
   step = [-1, 1][rng.below(2)]
   for distance in 1..16 {
     other = usage.accesses.get(position + step * distance) else break
-    if other != variable and @bins[other] != @shared_bin { return @bins[other] }
+    if other != variable and @home(other) is some(bank) { return bank }
   }
 
-  rng.below(@shared_bin)
+  rng.below(@bank_count)
 }
 
 // A trip to another bank is only saved if all of its variables move. So this brings along those
-// that are used around one of the variable's accesses, usually only as far as they're in `old_bin`.
+// that are used around one of the variable's accesses, usually only as far as they're in
+// `old_home`.
 fn Plan.move_neighbors(
   edit self,
   usage: Usage,
   variable: Size,
-  old_bin: Size,
+  old_home: Home,
   edit rng: random.Rng,
 ) {
   position = rng.choice(usage.positions[variable]) else panic("a variable that's picked is used")
-  bin = @bins[variable]
+  home = @home(variable)
   reach = 2 << rng.below(7)
   takes_any_bank = rng.below(4) == 0
   for step in [-1, 1] {
     for distance in 1..=rng.below(reach + 1) {
       other = usage.accesses.get(position + step * distance) else break
-      if @bins[other] == old_bin or (takes_any_bank and @bins[other] != @shared_bin) {
-        @move(other, bin)
+      if @home(other) == old_home or (takes_any_bank and @home(other) is not none) {
+        @move(other, home)
       }
 
-      if @bins[other] != bin and @bins[other] != @shared_bin { break }
+      if @home(other) != home and @home(other) is not none { break }
     }
   }
 }
 
-// Evicts variables from the fullest bin, and returns whether every bin then fits. It may take two
-// for each byte too many and two more, since an eviction can overfill another bin.
-fn Plan.make_room(edit self, usage: Usage, bin: Size, edit rng: random.Rng) -> Bool {
+// Evicts variables from the fullest home, and returns whether every home then fits. It may take two
+// for each byte too many and two more, since an eviction can overfill another home.
+fn Plan.make_room(edit self, usage: Usage, home: Home, edit rng: random.Rng) -> Bool {
   // The last shared variables save the least, or else came since they were ranked.
   evicts_last = rng.below(2) == 0
   may_overfill = rng.below(2) == 0
-  var fullest = bin
-  for _ in 0..2 - 2 * @room[bin] {
-    settled = @residents[fullest].size - @newcomers[fullest]
-    if @room[fullest] >= 0 or settled == 0 { break }
-    slot = if evicts_last and fullest == @shared_bin { settled - 1 } else { rng.below(settled) }
-    variable = @residents[fullest][slot]
+  var fullest = home
+  for _ in 0..2 - 2 * @room.at(home) {
+    settled = @residents.at(fullest).size - @newcomers.at(fullest)
+    if @room.at(fullest) >= 0 or settled == 0 { break }
+    slot = if evicts_last and fullest is none { settled - 1 } else { rng.below(settled) }
+    variable = @residents.at(fullest)[slot]
 
     near = @bank_near(usage, variable, edit rng)
-    goes_near = near != fullest and (may_overfill or @room[near] >= @sizes[variable])
-    emptiest = @room.find_max_by(room => room) else panic("a chip has banks")
-    @move(variable, if goes_near { near } else { emptiest })
-    fullest = @room.find_min_by(room => room) else panic("a chip has banks")
+    goes_near = near != fullest and (may_overfill or @room.at(near) >= @sizes[variable])
+    @move(variable, if goes_near { near } else { @room.emptiest() })
+    fullest = @room.fullest()
   }
 
-  @room[fullest] >= 0
+  @room.at(fullest) >= 0
 }
 
 // An array may be worth trading for several variables, though not for any one of them.
 fn Plan.fill_shared(edit self, usage: Usage, edit rng: random.Rng) {
-  for _ in 0..min(4 * @room[@shared_bin], 32) {
+  for _ in 0..min(4 * @room.at(none), 32) {
     variable = @pick_variable(usage, edit rng)
-    if @sizes[variable] <= @room[@shared_bin] { @move(variable, @shared_bin) }
+    if @sizes[variable] <= @room.at(none) { @move(variable, none) }
   }
 }
 
-fn Plan.move(edit self, variable: Size, bin: Size) {
-  if @bins[variable] == bin { return }
-  old_seat = @put(Seat { variable, bin, slot: @residents[bin].size })
+fn Plan.move(edit self, variable: Size, home: Home) {
+  if @home(variable) == home { return }
+  old_seat = @put(Seat { variable, home, slot: @residents.at(home).size })
   @undo_log.push(old_seat)
-  @newcomers[bin] += 1
+  @newcomers.at(home) += 1
 }
 
 // Returns the seat that the variable has left.
 fn Plan.put(edit self, seat: Seat) -> Seat {
-  Seat { variable, bin, slot } = seat
-  old_bin = @bins[variable]
-  old_slot = @residents[old_bin].find(variable) else panic("a variable is in its bin")
-  _ = @residents[old_bin].remove(old_slot)
-  @residents[bin].insert(slot, variable)
+  Seat { variable, home, slot } = seat
+  old_home = @home(variable)
+  old_slot = @residents.at(old_home).find(variable) else panic("a variable is in its home")
+  _ = @residents.at(old_home).remove(old_slot)
+  @residents.at(home).insert(slot, variable)
 
-  @bins[variable] = bin
-  @room[old_bin] += @sizes[variable]
-  @room[bin] -= @sizes[variable]
-  @tally.move(variable, if bin == @shared_bin { none } else { bin })
+  @room.release(old_home, @sizes[variable])
+  @room.use(home, @sizes[variable])
+  @tally.move(variable, home)
   @move_count += 1
-  Seat { variable, bin: old_bin, slot: old_slot }
+  Seat { variable, home: old_home, slot: old_slot }
 }

@@ -17,8 +17,9 @@ test "the running totals stay true, everything fits, and a marked variable stays
     homes = plan.tally.homes
     fresh = Plan.new(source, chip, homes)
     expect plan.tally.words == fresh.tally.words
-    expect plan.bins == fresh.bins and plan.room == fresh.room
-    expect plan.residents.map(variables => variables.sorted()) == fresh.residents
+    expect plan.room == fresh.room
+    expect plan.residents.banks.map(variables => variables.sorted()) == fresh.residents.banks
+    expect plan.residents.shared.sorted() == fresh.residents.shared
     expect layout.lay_out(chip, source.variables.map(it => it.size), homes) is not none
     expect homes[3] is none
   }
