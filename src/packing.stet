@@ -3,6 +3,7 @@ import ./firmware { Variable }
 import ./isa { BankSize, Chip, Home }
 import ./room
 import ./roomy
+import ./tight
 
 pub type NoRoom =
   | marked_left_over(variable: Size)  // The first marked variable that doesn't fit.
@@ -97,8 +98,11 @@ fn pack_sorted(chip: Chip, sizes: [BankSize], max_steps: Size) -> List<Home> fai
   if largest_first(chip, sizes, largest => roomy.fit(chip, largest)) is some(homes) { return homes }
 
   var steps_left = Int(max_steps)
-  largest_first(chip, sizes, largest => tight_fit(chip, largest, edit steps_left))
-    else fail :no_arrangement
+  found = largest_first(chip, sizes, largest => tight.fit(chip, largest, edit steps_left)) catch _ {
+    fail :gave_up
+  }
+
+  found else fail :no_arrangement
 }
 
 // Small variables can be arranged in so many ways that they'd swamp a search. So it's only given
@@ -114,90 +118,4 @@ fn largest_first<E>(
   }
 
   homes
-}
-
-// Returns none only if there's no fit at all.
-fn tight_fit(chip: Chip, sizes: [BankSize], edit steps_left: Int) -> List<Home>? fails NoRoom {
-  var search = Search {
-    chip,
-    sizes,
-    homes: List.filled(sizes.size, none),
-    is_placed: List.filled(sizes.size, false),
-    steps_left,
-  }
-
-  if not search.run() { return none }
-
-  steps_left = search.steps_left
-  search.homes
-}
-
-// A backtracking search that fills one home at a time. Its lists have the largest variable first.
-type Search {
-  chip: Chip,
-  sizes: List<BankSize>,
-  is_placed: List<Bool>,
-  homes: List<Home>,  // These are only filled in once everything fits, which is faster.
-  steps_left: Int,
-}
-
-// A bank holds only so many arrays of at least a given size. The search is slow to discover that.
-fn Search.has_too_many_large_arrays(self) -> Bool {
-  for rank, size in @sizes {
-    if rank >= @chip.banks * (@chip.own_size() / size) + @chip.shared / size { return true }
-  }
-
-  false
-}
-
-// Returns whether everything fits. The shared bytes are filled first, since they're unlike the
-// banks, and the search needs to know early how many bytes they waste.
-fn Search.run(edit self) -> Bool fails NoRoom {
-  if @has_too_many_large_arrays() { return false }
-  spare_bytes = room.spare_bytes(@chip, @sizes)
-  if @chip.shared == 0 { return @open_bank(0, spare_bytes) }
-  @fill(none, @chip.shared, 0, spare_bytes)
-}
-
-// Returns whether what's left fits in the banks from `bank` on, which would leave `spare_bytes`.
-fn Search.open_bank(edit self, bank: Size, spare_bytes: Size) -> Bool fails NoRoom {
-  // The empty banks are all alike, so the largest variable may as well go in this one.
-  largest = @is_placed.find(false) else return true
-  if @sizes[largest] > @chip.own_size() { return false }
-  @is_placed[largest] = true
-  if @fill(bank, @chip.own_size() - @sizes[largest], largest + 1, spare_bytes) {
-    @homes[largest] = bank
-    return true
-  }
-
-  @is_placed[largest] = false
-  false
-}
-
-// Tries each way to use the home's `free` bytes for variables from rank `first` on.
-fn Search.fill(edit self, home: Home, free: Size, first: Size, spare_bytes: Size) -> Bool
-    fails NoRoom {
-  @steps_left -= @sizes.size - first + 1
-  if @steps_left < 0 { fail :gave_up }
-
-  var tried_size: BankSize? = none
-  for rank in first..@sizes.size {
-    size = @sizes[rank]
-    if @is_placed[rank] or size > free or size == tried_size { continue }
-    tried_size = size
-    @is_placed[rank] = true
-    if @fill(home, free - size, rank + 1, spare_bytes) {
-      @homes[rank] = home
-      return true
-    }
-
-    @is_placed[rank] = false
-
-    // What's too large for a bank can't be left out of the shared bytes.
-    if size > @chip.own_size() { return false }
-  }
-
-  // It never helps to leave a home that could still take a variable.
-  next_bank = if home is some(bank) { bank + 1 } else { 0 }
-  tried_size is none and free <= spare_bytes and @open_bank(next_bank, spare_bytes - free)
 }

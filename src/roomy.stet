@@ -10,7 +10,7 @@ import ./isa { BankSize, Chip, Home }
 // The variables from rank `next` up to, but not including, `end` have yet to be placed.
 data Class { next: Size, end: Size }
 
-type Search {
+type RoomySearch {
   chip: Chip,
   sizes: List<BankSize>,
   homes: List<Home>,  // For each variable that has been placed.
@@ -24,7 +24,7 @@ type Search {
 // `sizes` has the largest first. Returns a home for each, or none, and then there's no roomy fit.
 // The fit that it returns needn't be roomy.
 pub fn fit(chip: Chip, sizes: [BankSize]) -> List<Home>? {
-  var search = Search {
+  var search = RoomySearch {
     chip,
     sizes,
     homes: List.filled(sizes.size, none),
@@ -53,7 +53,7 @@ fn find_classes(chip: Chip, sizes: [BankSize]) -> List<Class> {
 
 // Returns whether what's left was fitted in the banks from `bank` on, and in `shared_room`. The
 // empty banks are all alike, so the largest variable either starts this one or is shared.
-fn Search.place_largest(edit self, bank: Size, shared_room: Size) -> Bool {
+fn RoomySearch.place_largest(edit self, bank: Size, shared_room: Size) -> Bool {
   class = @classes.find_where(it => it.next < it.end) else return true
   if @bytes_left > (@chip.banks - bank) * roomy_bytes(@chip) + shared_room { return false }
 
@@ -62,7 +62,7 @@ fn Search.place_largest(edit self, bank: Size, shared_room: Size) -> Bool {
   @tried[state] = shared_room
 
   if bank < @chip.banks and @place(class, bank, @chip.own_size()) is some(room) {
-    if @fill(bank, room, class, shared_room) { return true }
+    if @fill_bank(bank, room, class, shared_room) { return true }
     @put_back(class)
   }
 
@@ -75,10 +75,16 @@ fn Search.place_largest(edit self, bank: Size, shared_room: Size) -> Bool {
 }
 
 // Tries each way to use the bank's remaining `room` for the classes from `first` on.
-fn Search.fill(edit self, bank: Size, room: Size, first: Size, shared_room: Size) -> Bool {
+fn RoomySearch.fill_bank(
+  edit self,
+  bank: Size,
+  room: Size,
+  first: Size,
+  shared_room: Size,
+) -> Bool {
   for class in first..@classes.size {
     room_left = @place(class, bank, room) else continue
-    if @fill(bank, room_left, class, shared_room) { return true }
+    if @fill_bank(bank, room_left, class, shared_room) { return true }
     @put_back(class)
   }
 
@@ -88,7 +94,7 @@ fn Search.fill(edit self, bank: Size, room: Size, first: Size, shared_room: Size
 }
 
 // Puts the class's next variable in the home, if it has one that fits, and returns the room left.
-fn Search.place(edit self, class: Size, home: Home, room: Size) -> Size? {
+fn RoomySearch.place(edit self, class: Size, home: Home, room: Size) -> Size? {
   Class { next, end } = @classes[class]
   if next == end or @sizes[next] > room { return none }
   @homes[next] = home
@@ -97,7 +103,7 @@ fn Search.place(edit self, class: Size, home: Home, room: Size) -> Size? {
   room - @sizes[next]
 }
 
-fn Search.put_back(edit self, class: Size) {
+fn RoomySearch.put_back(edit self, class: Size) {
   @classes[class].next -= 1
   @bytes_left += @sizes[@classes[class].next]
 }
