@@ -1,4 +1,5 @@
 // The whole pass, from parsed firmware to an image.
+import ./declared_order
 import ./emit
 import ./firmware { Firmware, Statement }
 import ./image { Image }
@@ -93,7 +94,7 @@ pub fn build(written: Firmware, chip: Chip, max_words: WordCount) -> Build
 
   none_shared: List<Home> = List.filled(sizes.size, 0)
   naive = cost_of(statements, switches.for_every_access(statements, none_shared))
-  unplanned = packing.in_declared_order(chip, source.variables)
+  unplanned = declared_order.place(chip, source.variables)
     .map(declared => cost_of(statements, switches.where_needed(statements, declared)))
   Build { program, evidence, naive, unplanned, nesting: nesting.analyze(assembly.code) }
 }
@@ -132,7 +133,7 @@ pub fn more_banks_cost_no_words(
 // search then can't see the startup code, so the declared order may do better.
 fn fewest_words_apart(source: Firmware, chip: Chip) -> Size fails packing.NoRoom {
   words = count_words_apart(source, placement.choose(source, chip).homes)
-  declared = packing.in_declared_order(chip, source.variables) else return words
+  declared = declared_order.place(chip, source.variables) else return words
   min(words, count_words_apart(source, declared))
 }
 

@@ -7,6 +7,7 @@ import ./firmware { Firmware }
 import ./image
 import ./isa { Chip }
 import ./machine
+import ./marked
 import ./packing
 import ./report
 
@@ -113,7 +114,7 @@ fn explain(reason: packing.NoRoom, source: Firmware, chip: Chip) -> Text {
   memory = "{chip.banks} banks of {bank}"
   match reason {
     :marked_left_over(position) => {
-      bytes = packing.marked_bytes(source.variables[..position + 1]).with_noun("byte", "bytes")
+      bytes = marked.total_bytes(source.variables[..position + 1]).with_noun("byte", "bytes")
       name = source.variables[position].name
       "with `{name}`, the variables marked shared need {bytes}, but the chip shares {chip.shared}"
     }
@@ -123,8 +124,8 @@ fn explain(reason: packing.NoRoom, source: Firmware, chip: Chip) -> Text {
     }
     :too_large(position) => {
       variable = source.variables[position]
-      marked = packing.marked_bytes(source.variables)
-      taken = if marked > 0 { ", of which marked variables take {marked}" } else { "" }
+      marked_bytes = marked.total_bytes(source.variables)
+      taken = if marked_bytes > 0 { ", of which marked variables take {marked_bytes}" } else { "" }
       "`{variable.name}` needs {variable.size} bytes, but a bank has {bank}{taken}"
     }
     :no_arrangement => "the arrays can't fit in {memory} bytes unless one straddles two"

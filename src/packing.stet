@@ -1,6 +1,14 @@
-// Finds some way to fit the variables into the chip, with no thought for switches.
+// Finds some way to fit the variables into the chip, with no thought for switches. It tries the
+// cheapest ways first:
+//
+//   1. the declared order
+//   2. first fit, with the largest variables first
+//   3. the search in roomy.stet, which never gives up, but may miss a tight fit
+//   4. the search in tight.stet, which misses nothing, but may give up
+import ./declared_order
 import ./firmware { Variable }
 import ./isa { BankSize, Chip, Home }
+import ./marked
 import ./room
 import ./roomy
 import ./tight
@@ -15,56 +23,22 @@ pub type NoRoom =
 // Enough for a few seconds. Bin packing is NP-hard, so without a limit a build could hang.
 const max_search_steps = 1_000_000_000
 
-// Shares the marked variables, and puts each of the others in the first bank that has room, as a
-// tool that doesn't plan ahead would.
-pub fn in_declared_order(chip: Chip, variables: [Variable]) -> List<Home>? {
-  if marked_bytes(variables) > chip.shared { return none }
-  first_fit_unmarked(chip.without_shared(), variables)
-}
-
-fn first_fit_unmarked(chip: Chip, variables: [Variable]) -> List<Home>? {
-  unmarked = find_unmarked(variables)
-  homes = room.first_fit(chip, unmarked.map(i => variables[i].size), [])
-  if homes.size < unmarked.size { return none }
-  homes_of(variables.size, unmarked, homes)
-}
-
-pub fn marked_bytes(variables: [Variable]) -> Size {
-  claim if (every variable in variables { not variable.is_marked }) { result == 0 }
-
-  variables.sum(variable => if variable.is_marked { Int(variable.size) } else { 0 })
-}
-
-fn find_unmarked(variables: [Variable]) -> List<Size> {
-  List.filled_by(variables.size, i => Size(i)).filter(i => not variables[i].is_marked)
-}
-
-// The variables at `positions` have the `chosen` homes, and the others are shared.
-fn homes_of(count: Size, positions: [Size], chosen: [Home]) -> List<Home> {
-  var homes: List<Home> = List.filled(count, none)
-  for i, home in chosen { homes[positions[i]] = home }
-  homes
-}
-
 // Returns a home for each variable. Only `gave_up` leaves it open whether they could fit, and it
 // never fails if they'd fit with a sixteenth of each bank's own bytes empty.
 pub fn pack(chip: Chip, variables: [Variable], max_steps: Size = max_search_steps) -> List<Home>
     fails NoRoom {
-  claim if succeeds and in_declared_order(chip, variables) is some(declared) { result == declared }
+  claim if succeeds and declared_order.place(chip, variables) is some(declared) {
+    result == declared
+  }
 
-  if in_declared_order(chip, variables) is some(homes) { return homes }
-  rest = without_marked(chip, variables)
+  if declared_order.place(chip, variables) is some(homes) { return homes }
+  rest = marked.memory_left(chip, variables) catch e { fail :marked_left_over(e.variable) }
 
   // The banks' own bytes are tried first, so that shared bytes can't lose a fit or change one.
   pack_unmarked(chip.without_shared(), variables, max_steps) catch reason {
     if rest.shared == 0 { fail reason }
     pack_unmarked(rest, variables, max_steps)
   }
-}
-
-pub proof fn shared_bytes_change_no_fit(chip: Chip, variables: [Variable]) {
-  require every variable in variables { not variable.is_marked }
-  claim if pack(chip.without_shared(), variables) returns homes { pack(chip, variables) == homes }
 }
 
 // The marked variables are shared, but take none of this chip's bytes.
@@ -74,23 +48,9 @@ fn pack_unmarked(chip: Chip, variables: [Variable], max_steps: Size) -> List<Hom
     fail :too_large(variable)
   }
 
-  order = find_unmarked(variables).sorted_by(i => -variables[i].size)
+  order = marked.find_others(variables).sorted_by(i => -variables[i].size)
   homes = pack_sorted(chip, order.map(i => variables[i].size), max_steps)
-  homes_of(variables.size, order, homes)
-}
-
-// Returns the memory that the marked variables leave for the others.
-fn without_marked(chip: Chip, variables: [Variable]) -> Chip fails NoRoom {
-  claim if (every variable in variables { not variable.is_marked }) { succeeds and result == chip }
-
-  var left = chip.shared
-  for i, variable in variables {
-    if not variable.is_marked { continue }
-    if variable.size > left { fail :marked_left_over(i) }
-    left -= variable.size
-  }
-
-  Chip { banks: chip.banks, bank_size: chip.own_size() + left, shared: left }
+  marked.all_homes(variables, order, homes)
 }
 
 fn pack_sorted(chip: Chip, sizes: [BankSize], max_steps: Size) -> List<Home> fails NoRoom {
@@ -118,4 +78,9 @@ fn largest_first<E>(
   }
 
   homes
+}
+
+pub proof fn shared_bytes_change_no_fit(chip: Chip, variables: [Variable]) {
+  require every variable in variables { not variable.is_marked }
+  claim if pack(chip.without_shared(), variables) returns homes { pack(chip, variables) == homes }
 }

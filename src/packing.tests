@@ -80,18 +80,9 @@ test "many small arrays don't swamp the search" {
   expect layout.lay_out(largest, sizes, pack(largest, unmarked(sizes))) is not none
 }
 
-fn declared(lines: Str) -> List<Variable> { firmware.parse("{lines}\nhalt").variables }
-
-test "the declared order shares the marked variables, and no others" {
-  sharing = Chip { banks: 2, bank_size: 5, shared: 3 }
-  expect in_declared_order(sharing, declared("var a\nvar b[2] shared\nvar c[2]\nvar d"))
-    == [0, none, 1, 0]
-  expect in_declared_order(sharing, declared("var a[2]\nvar b[2]\nvar c")) is none
-  expect in_declared_order(sharing, declared("var a[4] shared")) is none
-}
-
 test "the first marked variable that doesn't fit is named, whatever else is wrong" {
-  variables = declared("var a[99]\nvar b shared\nvar c[2] shared\nvar d shared")
+  variables =
+    firmware.parse("var a[99]\nvar b shared\nvar c[2] shared\nvar d shared\nhalt").variables
   expect pack(chip, variables) fails :marked_left_over(1)
   expect pack(Chip { ..chip, shared: 2 }, variables) fails :marked_left_over(2)
   expect pack(Chip { ..chip, shared: 3 }, variables) fails :marked_left_over(3)

@@ -6,9 +6,11 @@ import parallel
 import random
 import ./affinity { Affinity }
 import ./annealing
+import ./declared_order
 import ./emit
 import ./firmware { Firmware }
 import ./isa { Bank, Chip, Home }
+import ./marked
 import ./packing
 import ./sharing
 import ./switches
@@ -35,7 +37,7 @@ pub fn choose(source: Firmware, chip: Chip) -> Placement fails packing.NoRoom {
   }
 
   claim if succeeds { result.words == count_words(source, result.homes) }
-  claim if packing.in_declared_order(chip, source.variables) is some(declared) {
+  claim if declared_order.place(chip, source.variables) is some(declared) {
     succeeds and result.words <= count_words(source, declared)
   }
 
@@ -114,11 +116,11 @@ fn improve(source: Firmware, chip: Chip, start: [Home]) -> List<Home> {
 
   // Only the banks are chosen if no shared bytes are left, and having some can't cost words.
   spec plain = improve_banks(source, chip.without_shared(), start)
-  claim if packing.marked_bytes(source.variables) == chip.shared { result == plain }
+  claim if marked.total_bytes(source.variables) == chip.shared { result == plain }
   claim count_words(source, result) <= count_words(source, plain)
 
   banked = improve_banks(source, chip.without_shared(), start)
-  if packing.marked_bytes(source.variables) == chip.shared { return banked }
+  if marked.total_bytes(source.variables) == chip.shared { return banked }
 
   // The banks were chosen around variables that may now be shared, so they're chosen again.
   rough = sharing.anneal(source, chip, banked, :rough)
