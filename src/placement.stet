@@ -5,7 +5,7 @@
 import parallel
 import random
 import ./affinity { Affinity }
-import ./annealing
+import ./banking
 import ./declared_order
 import ./emit
 import ./firmware { Firmware }
@@ -136,7 +136,7 @@ fn improve_banks(source: Firmware, chip: Chip, start: [Home]) -> List<Home> {
   var rng = random.new(0), best = copy start
   for _ in 0..tries {
     grown = ties.grow_banks(edit rng) else (best.filter_map(home => home) + [0])
-    homes = with_banks(start, with_reset_in_bank_0(annealing.anneal(ties, grown, edit rng)))
+    homes = with_banks(start, with_reset_in_bank_0(banking.anneal(ties, grown, edit rng)))
     if count_words(source, homes) < count_words(source, best) { best = homes }
   }
 

@@ -1,20 +1,17 @@
-// Chooses which variables are shared, by simulated annealing. It moves them between the banks too,
-// since what's worth sharing depends on which are together.
+// Chooses which variables are shared, by annealing. It moves them between the banks too, since
+// what's worth sharing depends on which are together.
 import random
+import ./annealing
 import ./firmware { Firmware }
 import ./isa { Bank, BankCount, Chip, Home }
 import ./room { PerHome, Room }
 import ./switches
 import ./tally { Tally }
 
-// Temperatures are in words, and fall by the same ratio at each stage.
-const stages = 50
 const stages_per_ranking = 5
 const first_temperature = 1.0
-const last_temperature = 0.1
 
-// The work is that of the tally, and some for each move. Counting work and not time gives the same
-// image on any machine.
+// The work is that of the tally, and some for each move.
 const work_per_move = 20
 
 // A shared variable may save hundreds of words, so it takes far more heat to trade it for better
@@ -34,10 +31,10 @@ pub fn anneal(source: Firmware, chip: Chip, start: [Home], pass: Pass) -> List<H
   var plan = Plan.new(source, chip, start), best = copy start, best_words = plan.tally.words
   stage_work = min(usage.accesses.size * pass.stage_work_per_access, pass.max_stage_work)
   hottest = first_temperature + if pass is :rough { F64(usage.most_accesses()) / 4.0 } else { 0.0 }
-  for stage in 0..stages {
+  for stage in 0..annealing.stages {
     temperature = Temperature {
-      banks: cooled(first_temperature, stage),
-      sharing: cooled(hottest, stage),
+      banks: annealing.temperature(first_temperature, stage),
+      sharing: annealing.temperature(hottest, stage),
     }
 
     work_limit = (stage + 1) * stage_work
@@ -52,10 +49,6 @@ pub fn anneal(source: Firmware, chip: Chip, start: [Home], pass: Pass) -> List<H
   }
 
   best
-}
-
-fn cooled(first: F64, stage: Size) -> F64 {
-  first * (last_temperature / first).pow(F64(stage) / F64(stages - 1))
 }
 
 // Where the variables that aren't marked are used.
@@ -160,8 +153,7 @@ fn Plan.try_a_change(edit self, usage: Usage, temperature: Temperature, edit rng
     if rng.below(2) == 0 and @has_changed_sharing() { @fill_shared(usage, edit rng) }
     @tally.recount()
     heat = if @has_changed_sharing() { temperature.sharing } else { temperature.banks }
-    extra_words = @tally.words - old_words
-    if extra_words <= 0 or rng.chance((-F64(extra_words) / heat).exp()) { return }
+    if annealing.accepts(@tally.words - old_words, heat, edit rng) { return }
   }
 
   while @undo_log.pop() is some(seat) { _ = @put(seat) }

@@ -1,7 +1,7 @@
 // Keeps count of the words that switches add, as variables move between banks and shared bytes.
 //
 // Sharing a variable ties together whatever comes before and after it, so a move can't be priced
-// from fixed groups as in annealing.stet. This solves the same problem as switches.stet, but after
+// from fixed groups as in banking.stet. This solves the same problem as switches.stet, but after
 // a move it only works out again the part that the move can reach.
 import bitset { BitSet }
 import ./firmware { Statement }
