@@ -11,6 +11,13 @@ const first_temperature = 1.2
 const stage_work_per_member = 100
 const max_stage_work = 500_000
 
+// One change in this many goes to any bank, so that empty banks get tried too.
+const goes_anywhere_one_in = 8
+
+// A group only stops costing words once it's all in one bank, so one change in this many moves it
+// whole.
+const moves_group_one_in = 4
+
 // `start` has a bank for each variable and for reset, and fits the chip. So does the result.
 pub fn anneal(ties: Affinity, start: [Bank], edit rng: random.Rng) -> List<Bank> {
   var partition = Partition.new(ties, start), best = copy start, best_cost = partition.cost
@@ -66,8 +73,13 @@ fn Partition.try_a_change(edit self, ties: Affinity, temperature: F64, edit rng:
 
   members = ties.groups[rng.below(ties.groups.size)].members
   host = members[rng.below(members.size)]
-  bank = if rng.below(8) == 0 { Bank(rng.below(ties.chip.banks)) } else { @banks[host] }
-  if rng.below(4) == 0 {
+  bank = if rng.below(goes_anywhere_one_in) == 0 {
+    Bank(rng.below(ties.chip.banks))
+  } else {
+    @banks[host]
+  }
+
+  if rng.below(moves_group_one_in) == 0 {
     for member in members { @move(ties, member, bank) }
   } else {
     @move(ties, members[rng.below(members.size)], bank)

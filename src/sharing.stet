@@ -8,8 +8,12 @@ import ./room { PerHome, Room }
 import ./switches
 import ./tally { Tally }
 
-const stages_per_ranking = 5
+// The numbers here only steer the search. Other values would give code that's just as right, but
+// not the same images.
 const first_temperature = 1.0
+
+// Ranking moves every shared variable out and back, which is too much work for each stage.
+const stages_per_ranking = 5
 
 // The work is that of the tally, and some for each move.
 const work_per_move = 20
@@ -21,6 +25,33 @@ pub table Pass | stage_work_per_access: Size | max_stage_work: Size {
   fine         | 1000                        | 750_000
 }
 
+// That heat is a share of the busiest variable's accesses, as a guess at the most that one saves.
+const accesses_per_degree = 4.0
+
+// Of every `destination_odds` changes, one goes to any bank, so that empty banks get tried too, and
+// `sharing_odds` go to the shared bytes. The others go to a neighbor's bank.
+const destination_odds = 8
+const sharing_odds = 3
+
+// Moving neighbors too is more work, so only one change in this many does. One in so many of those
+// takes them from any bank, which can gather a task that has been scattered.
+const moves_neighbors_one_in = 4
+const takes_any_bank_one_in = 4
+
+// A trip to a bank may be of any length, so the reach is 2, 4, 8 and so on, up to 128 accesses.
+const reach_choices = 7
+
+// Switches get rare as the placement gets better, so it may take this many picks to come on one.
+const picks_to_find_a_switch = 32
+
+// An access that's further off than this says little about where a variable belongs.
+const max_neighbor_distance = 15
+
+// A pick may be shared already or too large, so a free byte gets a few. The limit keeps a change
+// cheap when many bytes are free.
+const picks_per_free_byte = 4
+const max_picks_to_fill = 32
+
 data Temperature { banks: F64, sharing: F64 }
 
 // `start` has a home for each variable, fits the chip and shares the marked variables. So does the
@@ -30,11 +61,11 @@ pub fn anneal(source: Firmware, chip: Chip, start: [Home], pass: Pass) -> List<H
   usage = Usage.new(source, edit rng)
   var plan = Plan.new(source, chip, start), best = copy start, best_words = plan.tally.words
   stage_work = min(usage.accesses.size * pass.stage_work_per_access, pass.max_stage_work)
-  hottest = first_temperature + if pass is :rough { F64(usage.most_accesses()) / 4.0 } else { 0.0 }
+  extra_heat = if pass is :rough { F64(usage.most_accesses()) / accesses_per_degree } else { 0.0 }
   for stage in 0..annealing.stages {
     temperature = Temperature {
       banks: annealing.temperature(first_temperature, stage),
-      sharing: annealing.temperature(hottest, stage),
+      sharing: annealing.temperature(first_temperature + extra_heat, stage),
     }
 
     work_limit = (stage + 1) * stage_work
@@ -141,16 +172,16 @@ fn Plan.try_a_change(edit self, usage: Usage, temperature: Temperature, edit rng
 
   variable = @pick_variable(usage, edit rng)
   old_home = @home(variable)
-  home: Home = match rng.below(8) {
+  home: Home = match rng.below(destination_odds) {
     0 => rng.below(@bank_count)
-    1..=3 if old_home is not none => none
+    draw if draw <= sharing_odds and old_home is not none => none
     else => @bank_near(usage, variable, edit rng)
   }
 
   @move(variable, home)
-  if rng.below(4) == 0 { @move_neighbors(usage, variable, old_home, edit rng) }
+  if rng.below(moves_neighbors_one_in) == 0 { @move_neighbors(usage, variable, old_home, edit rng) }
   if @make_room(usage, home, edit rng) {
-    if rng.below(2) == 0 and @has_changed_sharing() { @fill_shared(usage, edit rng) }
+    if flip_coin(edit rng) and @has_changed_sharing() { @fill_shared(usage, edit rng) }
     @tally.recount()
     heat = if @has_changed_sharing() { temperature.sharing } else { temperature.banks }
     if annealing.accepts(@tally.words - old_words, heat, edit rng) { return }
@@ -164,13 +195,13 @@ fn Plan.try_a_change(edit self, usage: Usage, temperature: Temperature, edit rng
 // that every task calls, though few statements have its variables.
 fn Plan.pick_variable(self, usage: Usage, edit rng: random.Rng) -> Size {
   var handover = usage.handovers[rng.below(usage.handovers.size)]
-  retries = [0, 32][rng.below(2)]
+  retries = if flip_coin(edit rng) { 0 } else { picks_to_find_a_switch }
   for _ in 0..retries {
     if @tally.has_switch_near(handover.at) { break }
     handover = usage.handovers[rng.below(usage.handovers.size)]
   }
 
-  if rng.below(2) == 0 { handover.variable } else { handover.previous }
+  if flip_coin(edit rng) { handover.variable } else { handover.previous }
 }
 
 fn Plan.has_changed_sharing(self) -> Bool {
@@ -180,8 +211,8 @@ fn Plan.has_changed_sharing(self) -> Bool {
 // Returns the bank of another variable that's used just before or after this one, or else any bank.
 fn Plan.bank_near(self, usage: Usage, variable: Size, edit rng: random.Rng) -> Bank {
   position = rng.choice(usage.positions[variable]) else return rng.below(@bank_count)
-  step = [-1, 1][rng.below(2)]
-  for distance in 1..16 {
+  step = if flip_coin(edit rng) { -1 } else { 1 }
+  for distance in 1..=max_neighbor_distance {
     other = usage.accesses.get(position + step * distance) else break
     if other != variable and @home(other) is some(bank) { return bank }
   }
@@ -201,8 +232,8 @@ fn Plan.move_neighbors(
 ) {
   position = rng.choice(usage.positions[variable]) else panic("a variable that's picked is used")
   home = @home(variable)
-  reach = 2 << rng.below(7)
-  takes_any_bank = rng.below(4) == 0
+  reach = 2 << rng.below(reach_choices)
+  takes_any_bank = rng.below(takes_any_bank_one_in) == 0
   for step in [-1, 1] {
     for distance in 1..=rng.below(reach + 1) {
       other = usage.accesses.get(position + step * distance) else break
@@ -219,8 +250,8 @@ fn Plan.move_neighbors(
 // for each byte too many and two more, since an eviction can overfill another home.
 fn Plan.make_room(edit self, usage: Usage, home: Home, edit rng: random.Rng) -> Bool {
   // The last shared variables save the least, or else came since they were ranked.
-  evicts_last = rng.below(2) == 0
-  may_overfill = rng.below(2) == 0
+  evicts_last = flip_coin(edit rng)
+  may_overfill = flip_coin(edit rng)
   var fullest = home
   for _ in 0..2 - 2 * @room.at(home) {
     settled = @residents.at(fullest).size - @newcomers.at(fullest)
@@ -239,7 +270,7 @@ fn Plan.make_room(edit self, usage: Usage, home: Home, edit rng: random.Rng) -> 
 
 // An array may be worth trading for several variables, though not for any one of them.
 fn Plan.fill_shared(edit self, usage: Usage, edit rng: random.Rng) {
-  for _ in 0..min(4 * @room.at(none), 32) {
+  for _ in 0..min(picks_per_free_byte * @room.at(none), max_picks_to_fill) {
     variable = @pick_variable(usage, edit rng)
     if @sizes[variable] <= @room.at(none) { @move(variable, none) }
   }
@@ -266,3 +297,6 @@ fn Plan.put(edit self, seat: Seat) -> Seat {
   @move_count += 1
   Seat { variable, home: old_home, slot: old_slot }
 }
+
+// Where neither of two ways is always the better, each is taken half of the time.
+fn flip_coin(edit rng: random.Rng) -> Bool { rng.below(2) == 0 }
