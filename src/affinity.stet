@@ -43,6 +43,22 @@ pub fn Affinity.new(source: Firmware, chip: Chip, homes: [Home]) -> Affinity {
   Affinity { chip, sizes, groups, groups_of }
 }
 
+// Returns a bank for each of an Affinity's variables. The last of them stands for reset.
+pub fn to_banks(homes: [Home]) -> List<Bank> { homes.filter_map(home => home) + [isa.reset_bank] }
+
+// Undoes `to_banks`, for the variables that aren't shared in `start`. A search moves reset like any
+// other variable, so the banks are renumbered to make its bank the one that reset really selects.
+pub fn to_homes(banks: [Bank], start: [Home]) -> List<Home> {
+  var homes = copy start, used = 0
+  for edit home in homes {
+    if home is none { continue }
+    home = banks[used]
+    used += 1
+  }
+
+  isa.swap_with_reset_bank(homes, banks[used])
+}
+
 fn find_groups(source: Firmware, homes: [Home]) -> List<Group> {
   var words_by_members = Map<List<Size>, Int>()
   for demand in switches.find_demands(source, homes) {

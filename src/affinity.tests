@@ -41,3 +41,10 @@ test "a bank stops between two tasks, and what has no ties fills the gap" (seed:
   var rng = random.new(seed)
   expect ties.grow_banks(edit rng) is some([a, b, c, d, e, _]) and a == b and c == d and e == 0
 }
+
+test "banks become homes again, with reset's bank as bank 0" {
+  start: List<Home> = [1, none, 0, 2]
+  expect to_banks(start) == [1, 0, 2, 0]
+  expect to_homes(to_banks(start), start) == start
+  expect to_homes([1, 0, 2, 2], start) == [1, none, 2, 0]
+}

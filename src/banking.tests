@@ -8,7 +8,7 @@ test "the running totals stay true, and no bank stays overfull" (seed: u64) {
   ties = Affinity.new(source, small_chip, start)
   if ties.groups.is_empty() { return }
 
-  var partition = Partition.new(ties, start.filter_map(home => home) + [0]), rng = random.new(seed)
+  var partition = Partition.new(ties, affinity.to_banks(start)), rng = random.new(seed)
   for _ in 0..50 {
     partition.try_a_change(ties, 2.0, edit rng)
     fresh = Partition.new(ties, partition.banks)

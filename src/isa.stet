@@ -40,6 +40,19 @@ pub fn Chip.with_banks(self, banks: BankCount) -> Chip { Chip { ..self, banks } 
 // A variable's bank, or none if it's in the shared bytes.
 pub type Home = Bank?
 
+pub const reset_bank: Bank = 0  // The one that's selected when the chip starts.
+
+// Swaps the numbers of `bank` and the reset bank. The same variables are still together.
+pub fn swap_with_reset_bank(homes: [Home], bank: Bank) -> List<Home> {
+  homes.map(home => if home == bank {
+    reset_bank
+  } else if home == reset_bank {
+    bank
+  } else {
+    home
+  })
+}
+
 // Each of these leaves its answer in the register A, except `index`, which loads X.
 pub table Compute | mnemonic: Str {
   load            | "load"

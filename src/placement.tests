@@ -1,4 +1,5 @@
 import random
+import ./isa { Bank }
 import ./layout
 import ./model { small_chip }
 import ./packing
@@ -7,7 +8,7 @@ import ./packing
 fn sizes_before_and_after(source: Firmware, chip: Chip) -> (Size, Size) {
   sizes = source.variables.map(variable => variable.size)
   start = packing.pack(chip, source.variables)
-  banks = improve(source, chip, start)
+  banks = improve_banks_and_sharing(source, chip, start)
   expect layout.lay_out(chip, sizes, banks) is not none
   (count_words(source, start), count_words(source, banks))
 }
@@ -109,7 +110,7 @@ test "with shared bytes too, no placement of small firmware is better" {
 fn shared_names(text: Str, chip: Chip) -> List<Text> {
   source = firmware.parse(text)
   var names = List<Text>()
-  for i, home in improve(source, chip, packing.pack(chip, source.variables)) {
+  for i, home in improve_banks_and_sharing(source, chip, packing.pack(chip, source.variables)) {
     if home is none { names.push(source.variables[i].name) }
   }
 
