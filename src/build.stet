@@ -75,7 +75,8 @@ pub fn build(written: Firmware, chip: Chip, max_words: WordCount) -> Build
     nesting.rules_out_overflow(result.program.image.code, depths)
   }
 
-  source = startup.prepend(written) else fail TooLong { words: fewest_words_apart(written, chip) }
+  source = startup.prepend(written)
+    else fail TooLong { words: startup.words_if_too_long(written, chip) }
   statements = source.statements
   sizes = source.variables.map(variable => variable.size)
   Placement { homes, words } = placement.choose(source, chip)
@@ -127,26 +128,6 @@ pub fn more_banks_cost_no_words(
   small = build(source, chip, max_words) catch _ { return true }
   large = build(source, chip.with_banks(more_banks), max_words) catch _ { return false }
   large.program.image.code.size <= small.program.image.code.size
-}
-
-// Returns the size of the startup code and the firmware, when they're too long to be joined. The
-// search then can't see the startup code, so the declared order may do better.
-fn fewest_words_apart(source: Firmware, chip: Chip) -> Size fails packing.NoRoom {
-  words = count_words_apart(source, placement.choose(source, chip).homes)
-  declared = declared_order.place(chip, source.variables) else return words
-  min(words, count_words_apart(source, declared))
-}
-
-fn count_words_apart(source: Firmware, homes: [Home]) -> Size {
-  var words = 0, selected = Bank(0)
-  for statement in startup.statements(source) {
-    bank = switches.bank_needed(statement, homes) else selected
-    words += 1 + Int(bank != selected)
-    selected = bank
-  }
-
-  needed = switches.where_needed(source.statements, homes, first_bank: selected)
-  words + emit.count_words(source.statements, needed)
 }
 
 fn cost_of(statements: [Statement], chosen: [Bank?]) -> Cost {

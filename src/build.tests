@@ -227,7 +227,7 @@ test "firmware that just fits in its words still does with shared bytes added" (
 
 test "firmware that just fits in its words still does with more banks" (seed: u64) {
   set_time_limit(120s)
-  sample = any_sample(seed)
+  sample = samples.of_any_kind(seed)
   words = built_from(sample).program.image.code.size
   chip = sample.chip.with_banks(min(sample.chip.banks + 1 + Int(seed % 3), isa.max_banks))
   built = build(firmware.parse(sample.text), chip, words).program
@@ -306,36 +306,14 @@ test "a lack of room is reported before startup code that's too long for any chi
   ) fails packing.NoRoom(_)
 }
 
-// Firmware of either kind, for a chip with shared bytes or without.
-fn any_sample(seed: u64) -> Sample {
-  var rng = random.new(seed)
-  match rng.below(4) {
-    0 => samples.short(seed)
-    1 => samples.short_with_shared(seed)
-    else => {
-      shared = rng.below(2)
-      Sample {
-        text: model.random_source(seed, rng.chance(0.5)),
-        chip: Chip { banks: 3, bank_size: 4 + shared, shared },
-        input: List.filled_by(20, _ => u8(rng.below(4))),
-      }
-    }
-  }
-}
-
-fn sample_with_values(seed: u64) -> Sample {
-  sample = any_sample(seed)
-  Sample { ..sample, text: samples.with_values(sample.text, seed) }
-}
-
 test "with starting values, the image does what the firmware says" (seed: u64) {
   set_time_limit(120s)
-  expect_a_right_build(sample_with_values(seed), 500)
+  expect_a_right_build(samples.with_any_values(seed), 500)
 }
 
 test "every variable has its starting value at the first instruction" (seed: u64) {
   set_time_limit(120s)
-  sample = sample_with_values(seed)
+  sample = samples.with_any_values(seed)
   built = built_from(sample).program
   first = first_address(built, sample)
   var mite = machine.Machine.new(sample.chip)
@@ -351,18 +329,10 @@ test "every variable has its starting value at the first instruction" (seed: u64
 
 test "starting values of zero change neither the image, the listing nor the report" (seed: u64) {
   set_time_limit(120s)
-  sample = any_sample(seed)
+  sample = samples.of_any_kind(seed)
   plain = built_from(sample)
   zeroed = built_from(Sample { ..sample, text: samples.with_values(sample.text, seed, limit: 1) })
   expect image.encode(zeroed.program.image) == image.encode(plain.program.image)
   expect report.listing(zeroed.program) == report.listing(plain.program)
   expect report.summary(zeroed) == report.summary(plain)
-}
-
-test "counting the startup code apart gives the size of real code" (seed: u64) {
-  set_time_limit(120s)
-  sample = sample_with_values(seed)
-  built = built_from(sample).program
-  homes = built.places.map(place => place.bank)
-  expect count_words_apart(firmware.parse(sample.text), homes) == built.image.code.size
 }

@@ -64,6 +64,11 @@ pub fn Firmware.opening_with(self, opening: [Statement]) -> Firmware? {
   Firmware { variables: @variables, statements }
 }
 
+// Returns the shortest firmware that has these variables. Its halt is on no line of the text.
+pub fn Firmware.with_only_a_halt(self) -> Firmware {
+  Firmware { variables: @variables, statements: [Statement { instruction: :halt, line: 0 }] }
+}
+
 // It has the variables of `written`, and its last statements are those of `written`.
 pub spec fn Firmware.ends_with(self, written: Firmware) -> Bool {
   first = @statements.size - written.statements.size

@@ -2,6 +2,7 @@
 // most of it runs. model.tests has small, tangled firmware.
 import random
 import ./isa { Chip }
+import ./model
 
 pub data Sample { text: Text, chip: Chip, input: List<u8> }
 
@@ -35,6 +36,28 @@ pub fn short_with_shared(seed: u64) -> Sample {
 
 pub fn long_with_shared(seed: u64) -> Sample {
   write(seed, Shape { routines: 40, length: 45, wildness: 0.0, has_shared: true })
+}
+
+// Firmware of either kind, for a chip with shared bytes or without.
+pub fn of_any_kind(seed: u64) -> Sample {
+  var rng = random.new(seed)
+  match rng.below(4) {
+    0 => short(seed)
+    1 => short_with_shared(seed)
+    else => {
+      shared = rng.below(2)
+      Sample {
+        text: model.random_source(seed, rng.chance(0.5)),
+        chip: Chip { banks: 3, bank_size: 4 + shared, shared },
+        input: List.filled_by(20, _ => u8(rng.below(4))),
+      }
+    }
+  }
+}
+
+pub fn with_any_values(seed: u64) -> Sample {
+  sample = of_any_kind(seed)
+  Sample { ..sample, text: with_values(sample.text, seed) }
 }
 
 // Gives most of the variables some starting values, each below `limit`. Most of a long array's are

@@ -1,9 +1,13 @@
 // The code that gives variables their starting values. It goes before the firmware's own
 // statements, and every later pass treats it just like them.
+import ./declared_order
 import ./firmware { Firmware, Statement, Variable }
 import ./flow
-import ./isa { Cell, Instruction }
+import ./isa { Cell, Chip, Home, Instruction }
 import ./meaning { State }
+import ./packing
+import ./placement
+import ./switches
 
 // Returns none if that would push a label past the last address of the largest chip.
 pub fn prepend(source: Firmware) -> Firmware? {
@@ -70,6 +74,27 @@ fn reads_a(instruction: Instruction) -> Bool {
     :output => true
     :select(_) | :jump(_) | :call(_) | :ret | :input | :halt => false
   }
+}
+
+// Returns the size to report when `prepend` returns none. The search then can't see the startup
+// code, so the declared order may do better.
+pub fn words_if_too_long(source: Firmware, chip: Chip) -> Size fails packing.NoRoom {
+  words = count_in_two_parts(source, placement.choose(source, chip).homes)
+  declared = declared_order.place(chip, source.variables) else return words
+  min(words, count_in_two_parts(source, declared))
+}
+
+// Counts the startup code and the firmware just as any code is counted, but each by itself.
+fn count_in_two_parts(source: Firmware, homes: [Home]) -> Size {
+  added = statements(source)
+  halt = source.with_only_a_halt()
+  alone = halt.opening_with(added) else panic("a halt has no label to push")
+  added_words = placement.count_words(alone, homes) - halt.statements.size
+
+  // The startup code has no branches, so the firmware starts with the last bank that it needed. A
+  // count starts from reset, so that bank is given reset's number.
+  last_bank = added.filter_map(it => switches.bank_needed(it, homes)).last() else isa.reset_bank
+  added_words + placement.count_words(source, isa.swap_with_reset_bank(homes, last_bank))
 }
 
 // `whole` is `written`, after code that sets its starting values.

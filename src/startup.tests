@@ -1,3 +1,4 @@
+import ./build
 import ./model
 import ./samples
 
@@ -48,4 +49,13 @@ test "A is cleared just when some path reads it first" (seed: u64, has_recursion
   }
 
   expect clears_a(text) == is_read
+}
+
+test "counting the startup code and the firmware apart gives the size of real code" (seed: u64) {
+  set_time_limit(120s)
+  sample = samples.with_any_values(seed)
+  source = firmware.parse(sample.text)
+  built = build.build(source, sample.chip, isa.max_words).program
+  homes = built.places.map(place => place.bank)
+  expect count_in_two_parts(source, homes) == built.image.code.size
 }

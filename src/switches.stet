@@ -64,7 +64,7 @@ pub fn find_targets(statements: [Statement]) -> List<Bool> {
 pub fn bank_needed(statement: Statement, homes: [Home]) -> Bank? { homes[try statement.variable] }
 
 // Returns, for each statement, the bank to select just before it, unless that's certain already.
-pub fn where_needed(statements: [Statement], homes: [Home], first_bank: Bank = 0) -> List<Bank?> {
+pub fn where_needed(statements: [Statement], homes: [Home]) -> List<Bank?> {
   claim every switch in result {
     if switch is some(bank) { homes.has(bank) }
   }
@@ -72,7 +72,7 @@ pub fn where_needed(statements: [Statement], homes: [Home], first_bank: Bank = 0
   var switches = for_every_access(statements, homes)
   marks = switches.map(switch => switch.map(bank => Size(bank)))
   code = statements.map(statement => statement.instruction)
-  for at, selected in flow.analyze(code, marks, first_bank, isa.max_banks).arriving {
+  for at, selected in flow.analyze(code, marks, isa.reset_bank, isa.max_banks).arriving {
     if selected.iter().all(bank => bank == marks[at]) { switches[at] = none }
   }
 
