@@ -31,48 +31,45 @@ pub data Build {
 // It uses no clock or other port, so the same firmware and chip always give the same image.
 pub fn build(written: Firmware, chip: Chip, max_words: WordCount) -> Build
     fails packing.NoRoom | TooLong uses nothing {
+  // What it's built from: this firmware after its startup code, for this chip.
   claim if succeeds {
     startup.prepend(written) == result.program.source and result.program.image.chip == chip
   }
 
-  claim if succeeds { safety.is_safe(result.program, result.evidence) }
-  claim if succeeds { emit.no_switch_follows_a_skip(result.program.image.code) }
-  claim if succeeds {
-    layout.is_sound(chip, written.variables.map(variable => variable.size), result.program.places)
+  claim if succeeds { startup.is_prepended(result.program.source, written) }
+
+  // What the image does. `is_correct` says that the code is faithful, that each access has its bank
+  // and that the layout is sound. These and the claims above are all that the theorems in
+  // simulation.stet, safety.stet and nesting.stet ask for.
+  claim if succeeds { simulation.is_correct(result.program, result.evidence) }
+  claim if succeeds and result.nesting is :fits(depths) {
+    nesting.rules_out_overflow(result.program.image.code, depths)
   }
 
+  // Where the switches and the marked variables are.
+  claim if succeeds { emit.no_switch_follows_a_skip(result.program.image.code) }
   claim if succeeds {
     every i, variable in written.variables {
       if variable.is_marked { result.program.places[i].bank is none }
     }
   }
 
+  // How long the code is.
   claim if succeeds { result.program.image.code.size <= max_words }
   claim if succeeds and result.unplanned is some(cost) {
     result.program.image.code.size <= cost.words
   }
 
-  // It's only refused if no chip could hold it, if there's no room, or if the placement that was
-  // found makes too many words.
   claim if succeeds {
     placement.choose(result.program.source, chip) returns found
       and found.words == result.program.image.code.size
   }
 
+  // When it's refused: only if no chip could hold it, if there's no room, or if the placement that
+  // was found makes too many words.
   claim if fails and startup.prepend(written) is some(whole) {
     placement.choose(whole, chip) fails
       or (placement.choose(whole, chip) returns found and found.words > max_words)
-  }
-
-  // That's all that `simulation.image_does_what_firmware_says` asks for.
-  claim if succeeds { simulation.is_correct(result.program, result.evidence) }
-
-  // With that, this is all that `simulation.image_sets_starting_values` asks for.
-  claim if succeeds { startup.is_prepended(result.program.source, written) }
-
-  // And this is all that `nesting.no_run_overflows` asks for.
-  claim if succeeds and result.nesting is :fits(depths) {
-    nesting.rules_out_overflow(result.program.image.code, depths)
   }
 
   source = startup.prepend(written)
