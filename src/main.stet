@@ -3,7 +3,7 @@ import cli
 import io
 import system
 import ./build
-import ./firmware { Firmware }
+import ./firmware { Firmware, Variable }
 import ./image
 import ./isa { Chip }
 import ./machine
@@ -35,6 +35,9 @@ RunOptions is cli.Cli
 
 // The message says what's wrong with the firmware or the image.
 data Refused { message: Text }
+
+// What's wrong with firmware, and at which line if one is to blame.
+data Problem { line: Size? = none, message: Text }
 
 data WouldReplaceFirmware {}
 
@@ -73,23 +76,17 @@ fn build_image(file: cli.File, options: BuildOptions) {
   if io.is_same_file(file.path(), options.out.path()) { fail WouldReplaceFirmware {} }
 
   source = firmware.parse(io.read(file.path())) catch firmware.Mistake(mistake) {
-    fail Refused { message: "{file.path()}:{mistake.line}: {mistake.message}" }
+    fail refuse(file, Problem { line: mistake.line, message: mistake.message })
   }
 
   chip = Chip { banks: options.banks, bank_size: options.bank_size, shared: options.shared }
   built = build.build(source, chip, options.words) catch e {
-    problem = match e {
+    fail refuse(file, match e {
       packing.NoRoom(reason) => explain(reason, source, chip)
-      build.TooLong(code) => "the code needs {code.words} words, but the chip has {options.words}"
-    }
-
-    line = if e is packing.NoRoom(:marked_left_over(i)) {
-      ":{source.variables[i].line}"
-    } else {
-      ""
-    }
-
-    fail Refused { message: "{file.path()}{line}: {problem}" }
+      build.TooLong(code) => Problem {
+        message: "the code needs {code.words} words, but the chip has {options.words}",
+      }
+    })
   }
 
   io.save(options.out.path(), image.encode(built.program.image))
@@ -104,7 +101,12 @@ fn build_image(file: cli.File, options: BuildOptions) {
   io.write_stdout(report.summary(built))
 }
 
-fn explain(reason: packing.NoRoom, source: Firmware, chip: Chip) -> Text {
+fn refuse(file: cli.File, problem: Problem) -> Refused {
+  line = if problem.line is some(number) { ":{number}" } else { "" }
+  Refused { message: "{file.path()}{line}: {problem.message}" }
+}
+
+fn explain(reason: packing.NoRoom, source: Firmware, chip: Chip) -> Problem {
   bank = if chip.shared == 0 {
     "{chip.bank_size}"
   } else {
@@ -112,11 +114,12 @@ fn explain(reason: packing.NoRoom, source: Firmware, chip: Chip) -> Text {
   }
 
   memory = "{chip.banks} banks of {bank}"
-  match reason {
+  message: Text = match reason {
     :marked_left_over(position) => {
       bytes = marked.total_bytes(source.variables[..position + 1]).with_noun("byte", "bytes")
-      name = source.variables[position].name
-      "with `{name}`, the variables marked shared need {bytes}, but the chip shares {chip.shared}"
+      Variable { name, line, .. } = source.variables[position]
+      need = "with `{name}`, the variables marked shared need {bytes}"
+      return Problem { line, message: "{need}, but the chip shares {chip.shared}" }
     }
     :too_many_bytes => {
       bytes = source.variables.sum(variable => Int(variable.size))
@@ -131,6 +134,8 @@ fn explain(reason: packing.NoRoom, source: Firmware, chip: Chip) -> Text {
     :no_arrangement => "the arrays can't fit in {memory} bytes unless one straddles two"
     :gave_up => "gave up on fitting the arrays in {memory} bytes, though there may be a way"
   }
+
+  Problem { message }
 }
 
 fn run_image(file: cli.File, options: RunOptions) {
