@@ -1,7 +1,9 @@
+import ./parser
+
 const chip = Chip { banks: 2, bank_size: 2 }
 
 fn affinity_of(code: Str, homes: [Home] = [0, 0, 0, 0]) -> Affinity {
-  source = firmware.parse("var a\nvar b\nvar c\nvar d\n{code}\nhalt")
+  source = parser.parse("var a\nvar b\nvar c\nvar d\n{code}\nhalt")
   Affinity.new(source, chip, homes)
 }
 
@@ -36,7 +38,7 @@ test "banks grow around the variables that are used together" (seed: u64) {
 // a and b are used together, and so are c and d. e isn't used at all.
 test "a bank stops between two tasks, and what has no ties fills the gap" (seed: u64) {
   variables = "var a[3]\nvar b[3]\nvar c\nvar d[5]\nvar e\n"
-  source = firmware.parse("{variables}{"inc a\ninc b\n".repeat(4)}{"inc c\ninc d\n".repeat(4)}halt")
+  source = parser.parse("{variables}{"inc a\ninc b\n".repeat(4)}{"inc c\ninc d\n".repeat(4)}halt")
   ties = Affinity.new(source, Chip { banks: 3, bank_size: 8 }, [0, 0, 0, 0, 0])
   var rng = random.new(seed)
   expect ties.grow_banks(edit rng) is some([a, b, c, d, e, _]) and a == b and c == d and e == 0

@@ -2,6 +2,7 @@ import random
 import ./interpreter
 import ./machine
 import ./model { small_chip }
+import ./parser
 import ./report
 import ./samples { Sample }
 
@@ -51,13 +52,13 @@ fn expect_same_run(
 
 test "the image does what the firmware says" (seed: u64, has_recursion: Bool) {
   text = model.random_source(seed, has_recursion)
-  built = build(firmware.parse(text), small_chip, isa.max_words).program
+  built = build(parser.parse(text), small_chip, isa.max_words).program
   var rng = random.new(seed)
   expect_same_run(text, built.image, List.filled_by(20, _ => u8(rng.below(4))), 500)
 }
 
 fn built_from(sample: Sample) -> Build {
-  build(firmware.parse(sample.text), sample.chip, isa.max_words)
+  build(parser.parse(sample.text), sample.chip, isa.max_words)
 }
 
 test "the image does what the firmware says, on any chip" (seed: u64) {
@@ -113,7 +114,7 @@ test "the long samples run most of their instructions" {
 }
 
 test "every path brings each access its variable's bank" (seed: u64, has_recursion: Bool) {
-  source = firmware.parse(model.random_source(seed, has_recursion))
+  source = parser.parse(model.random_source(seed, has_recursion))
   built = build(source, small_chip, isa.max_words).program
   for address, banks in model.possible_banks(built.image.code) {
     if built.image.code[address].cell() is none { continue }
@@ -123,14 +124,14 @@ test "every path brings each access its variable's bank" (seed: u64, has_recursi
 }
 
 test "some path brings each switch another bank" (seed: u64) {
-  built = build(firmware.parse(model.random_source(seed, false)), small_chip, isa.max_words).program
+  built = build(parser.parse(model.random_source(seed, false)), small_chip, isa.max_words).program
   for address, banks in model.possible_banks(built.image.code) {
     if built.image.code[address] is :select(bank) { expect banks.any(other => other != bank) }
   }
 }
 
 test "the two ways of following paths agree where there's no recursion" (seed: u64) {
-  built = build(firmware.parse(model.random_source(seed, false)), small_chip, isa.max_words).program
+  built = build(parser.parse(model.random_source(seed, false)), small_chip, isa.max_words).program
   expect model.possible_banks_at_any_depth(built.image.code)
     == model.possible_banks(built.image.code)
 }
@@ -147,7 +148,7 @@ fn expect_just_the_needed_switches(built: Program) {
 }
 
 test "no switch is missing or needless, with recursion or on any chip" (seed: u64) {
-  tangled = firmware.parse(model.random_source(seed, true))
+  tangled = parser.parse(model.random_source(seed, true))
   expect_just_the_needed_switches(build(tangled, small_chip, isa.max_words).program)
   expect_just_the_needed_switches(built_from(samples.short(seed)).program)
 }
@@ -218,7 +219,7 @@ test "so does long firmware with shared bytes" {
 
 test "firmware that just fits in its words still does with shared bytes added" (seed: u64) {
   set_time_limit(120s)
-  source = firmware.parse(model.random_source(seed, true))
+  source = parser.parse(model.random_source(seed, true))
   words = build(source, small_chip, isa.max_words).program.image.code.size
   shared = Int(seed % 12) + 1
   chip = Chip { banks: small_chip.banks, bank_size: small_chip.bank_size + shared, shared }
@@ -230,25 +231,25 @@ test "firmware that just fits in its words still does with more banks" (seed: u6
   sample = samples.of_any_kind(seed)
   words = built_from(sample).program.image.code.size
   chip = sample.chip.with_banks(min(sample.chip.banks + 1 + Int(seed % 3), isa.max_banks))
-  built = build(firmware.parse(sample.text), chip, words).program
+  built = build(parser.parse(sample.text), chip, words).program
   expect built.image.chip == chip and built.image.code.size <= words
   expect_same_run(sample.text, built.image, sample.input, 500)
 }
 
 // Two banks would have too few bytes.
 test "a lack of room is that of the whole chip" {
-  source = firmware.parse("var a[3]\nvar b[3]\nvar c[3]\nvar d[3]\nhalt")
+  source = parser.parse("var a[3]\nvar b[3]\nvar c[3]\nvar d[3]\nhalt")
   expect build(source, small_chip, isa.max_words) fails packing.NoRoom(:no_arrangement)
 }
 
 test "switches count against program memory" {
-  source = firmware.parse("var a[4]\nvar b\ninc a\ninc b\nhalt")
+  source = parser.parse("var a[4]\nvar b\ninc a\ninc b\nhalt")
   expect build(source, small_chip, 4).program.image.code.size == 4
   expect build(source, small_chip, 3) fails TooLong { words: 4 }
 }
 
 test "the size that savings are counted from is a real build's" (seed: u64) {
-  source = firmware.parse(model.random_source(seed, true))
+  source = parser.parse(model.random_source(seed, true))
   built = build(source, small_chip, isa.max_words)
   banks = built.program.places.map(place => place.bank)
   chosen = switches.for_every_access(source.statements, banks)
@@ -261,7 +262,7 @@ test "the size that savings are counted from is a real build's" (seed: u64) {
 
 // The skip is widened, and its jump goes to the last word.
 fn far_targets(padding: Size) -> Firmware {
-  firmware.parse(
+  parser.parse(
     "var a[4]\nvar b[4]\ncall far\n{"halt\n".repeat(padding)}far: in\nskipz a\ninc b\nret"
   )
 }
@@ -278,7 +279,7 @@ test "code can fill the last word of the largest chip, and no more" {
 test "on the whole, code is no longer than it was" {
   var words = 0
   for seed in 0..20 {
-    tangled = firmware.parse(model.random_source(u64(seed), true))
+    tangled = parser.parse(model.random_source(u64(seed), true))
     words += build(tangled, small_chip, isa.max_words).program.image.code.size
     words += built_from(samples.short(u64(seed))).program.image.code.size
   }
@@ -288,7 +289,7 @@ test "on the whole, code is no longer than it was" {
 
 // The startup code has five words, and leaves b's bank selected.
 fn far_label(padding: Size) -> Firmware {
-  firmware.parse("var a[4] = 1\nvar b[4] = 2\ninc b\n{"jump far\n".repeat(padding)}far: halt")
+  parser.parse("var a[4] = 1\nvar b[4] = 2\ninc b\n{"jump far\n".repeat(padding)}far: halt")
 }
 
 test "startup code can push a label to the last word, and past it the words are still counted" {

@@ -1,4 +1,6 @@
-fn declared(lines: Str) -> List<Variable> { firmware.parse("{lines}\nhalt").variables }
+import ./parser
+
+fn declared(lines: Str) -> List<Variable> { parser.parse("{lines}\nhalt").variables }
 
 test "the declared order shares the marked variables, and no others" {
   sharing = Chip { banks: 2, bank_size: 5, shared: 3 }

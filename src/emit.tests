@@ -1,9 +1,11 @@
+import ./parser
+
 const places = [Place { bank: 0, start: 0, end: 1 }, Place { bank: 1, start: 5, end: 8 }]
 const a = Cell { offset: 0 }
 const b = Cell { offset: 5 }
 
 fn assemble(source: Str, switches: [Bank?]) -> Assembly {
-  statements = firmware.parse("var a\nvar b[3]\n{source}").statements
+  statements = parser.parse("var a\nvar b[3]\n{source}").statements
   assembly = emit(statements, places, switches)
   expect count_words(statements, switches) == assembly.code.size
   assembly

@@ -1,4 +1,4 @@
-import ./firmware
+import ./parser
 
 test encode {
   :halt                           => 0x0000
@@ -27,7 +27,7 @@ test "no two words are the same instruction" {
 
 // Returns the word for one line of firmware, and how a listing shows it. `m` starts at offset 0.
 fn assembled(line: Str) -> (u16, Text) {
-  instruction = firmware.parse("var m[8]\n{line}\nhalt\nend: halt").statements[0].instruction
+  instruction = parser.parse("var m[8]\n{line}\nhalt\nend: halt").statements[0].instruction
   (encode(instruction), instruction.disassemble())
 }
 

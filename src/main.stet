@@ -9,6 +9,7 @@ import ./isa { Chip }
 import ./machine
 import ./marked
 import ./packing
+import ./parser
 import ./report
 
 // Places firmware's variables in memory banks, and adds only the bank switches that it needs.
@@ -50,7 +51,7 @@ claim never uses files except [files.read, io.save]
 
 fn build_image(file: cli.File, options: BuildOptions) {
   // It's built from the firmware that was named, for the chip that was asked for.
-  claim before firmware.parse(text) {
+  claim before parser.parse(text) {
     any io.read(path, _) returned contents { path == file.path() and text == contents }
   }
 
@@ -59,7 +60,7 @@ fn build_image(file: cli.File, options: BuildOptions) {
       and chip.bank_size == options.bank_size
       and chip.shared == options.shared
       and max_words == options.words
-      and any firmware.parse(_) returned parsed { source == parsed }
+      and any parser.parse(_) returned parsed { source == parsed }
   }
 
   claim if succeeds { io.save returned _ }
@@ -75,7 +76,7 @@ fn build_image(file: cli.File, options: BuildOptions) {
 
   if io.is_same_file(file.path(), options.out.path()) { fail WouldReplaceFirmware {} }
 
-  source = firmware.parse(io.read(file.path())) catch firmware.Mistake(mistake) {
+  source = parser.parse(io.read(file.path())) catch parser.Mistake(mistake) {
     fail refuse(file, Problem { line: mistake.line, message: mistake.message })
   }
 

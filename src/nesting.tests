@@ -2,10 +2,11 @@ import random
 import ./build
 import ./firmware { Statement }
 import ./model { small_chip }
+import ./parser
 
 // The lines of the calls that overflow the stack, in the image that's built from `text`.
 fn deep_lines(text: Str) -> List<Size>? {
-  built = build.build(firmware.parse(text), small_chip, isa.max_words)
+  built = build.build(parser.parse(text), small_chip, isa.max_words)
   :too_deep(calls) = built.nesting else return none
   calls.map(call => built.program.source.statements[built.program.origins[call]].line)
 }
@@ -134,7 +135,7 @@ fn returning_statements(statements: [Statement]) -> List<Bool> {
 
 test "the list is the lowest that any path of the source has open" (seed: u64) {
   text = nested_source(seed)
-  expect deep_lines(text) == lowest_list(firmware.parse(text).statements)
+  expect deep_lines(text) == lowest_list(parser.parse(text).statements)
 }
 
 // If nearly all of it fitted or nearly none, the test above would pass and show little.
@@ -156,7 +157,7 @@ test "it's also the lowest for every routine of four lines" {
     for third in choices {
       for fourth in choices {
         text = "{start}r7:\ns0: {first}\ns1: {second}\ns2: {third}\ns3: {fourth}\nret\nret"
-        statements = firmware.parse(text).statements
+        statements = parser.parse(text).statements
         expect lowest_list(statements) == match analyze(statements.map(it => it.instruction)) {
           :fits(_) => none
           :too_deep(calls) => calls.map(call => statements[call].line)
@@ -167,7 +168,7 @@ test "it's also the lowest for every routine of four lines" {
 }
 
 test "evidence that leaves out what can happen is refused" {
-  code = firmware.parse("call r1\nhalt\n{chain(8)}").statements.map(it => it.instruction)
+  code = parser.parse("call r1\nhalt\n{chain(8)}").statements.map(it => it.instruction)
   :fits(found) = analyze(code) else panic("eight calls fit")
   expect rules_out_overflow(code, found)
   var evidence = found

@@ -1,5 +1,6 @@
 import random
 import ./layout
+import ./parser
 
 const chip = Chip { banks: 3, bank_size: 10 }
 
@@ -81,8 +82,7 @@ test "many small arrays don't swamp the search" {
 }
 
 test "the first marked variable that doesn't fit is named, whatever else is wrong" {
-  variables =
-    firmware.parse("var a[99]\nvar b shared\nvar c[2] shared\nvar d shared\nhalt").variables
+  variables = parser.parse("var a[99]\nvar b shared\nvar c[2] shared\nvar d shared\nhalt").variables
   expect pack(chip, variables) fails :marked_left_over(1)
   expect pack(Chip { ..chip, shared: 2 }, variables) fails :marked_left_over(2)
   expect pack(Chip { ..chip, shared: 3 }, variables) fails :marked_left_over(3)

@@ -3,6 +3,7 @@ import ./isa { Bank }
 import ./layout
 import ./model { small_chip }
 import ./packing
+import ./parser
 
 // Returns the size of the code in the order of declaration, and after placement.
 fn sizes_before_and_after(source: Firmware, chip: Chip) -> (Size, Size) {
@@ -14,7 +15,7 @@ fn sizes_before_and_after(source: Firmware, chip: Chip) -> (Size, Size) {
 }
 
 test "placement fits, and never makes the code longer" (seed: u64) {
-  source = firmware.parse(model.random_source(seed, true))
+  source = parser.parse(model.random_source(seed, true))
   (before, after) = sizes_before_and_after(source, small_chip)
   expect after <= before
 }
@@ -29,7 +30,7 @@ test "four tasks whose variables were declared in turn get a bank each" {
     for i in 0..24 { text.add("inc v{task}_{i * 3 % 8}\n") }
   }
 
-  source = firmware.parse("{text}halt")
+  source = parser.parse("{text}halt")
   expect sizes_before_and_after(source, Chip { banks: 4, bank_size: 8 }).1 == 97 + 3
 }
 
@@ -53,7 +54,7 @@ fn separate_tasks(seed: u64, chip: Chip) -> Firmware {
   }
 
   rng.shuffle(edit declarations)
-  firmware.parse("{declarations.join("")}{code}halt")
+  parser.parse("{declarations.join("")}{code}halt")
 }
 
 // The search doesn't promise the best, so the seeds are fixed.
@@ -75,7 +76,7 @@ fn fewest_words(source: Firmware, chip: Chip, chosen: [Home] = []) -> Size? {
 
 // The search doesn't promise the best, so the seeds are fixed.
 test "on small firmware, no placement is better" {
-  source = firmware.parse(model.random_source(u64(each(0..40)), true))
+  source = parser.parse(model.random_source(u64(each(0..40)), true))
   expect sizes_before_and_after(source, small_chip).1 == fewest_words(source, small_chip)
 }
 
@@ -83,7 +84,7 @@ test "on small firmware, no placement is better" {
 // search doesn't promise the best, so the seeds are fixed.
 test "on a chip that's mostly empty, the placement is as good as any in four banks" {
   set_time_limit(120s)
-  source = firmware.parse(model.random_source(u64(each(0..10)), true))
+  source = parser.parse(model.random_source(u64(each(0..10)), true))
   best = fewest_words(source, Chip { banks: 4, bank_size: 4 }) else panic("it fits in three")
   expect choose(source, Chip { banks: 8, bank_size: 4 }).words <= best
 }
@@ -91,7 +92,7 @@ test "on a chip that's mostly empty, the placement is as good as any in four ban
 // These only fit as a, d and a two-byte array in one bank, and the rest in the other.
 test "arrays that only fit apart from those they're used with are still placed" {
   arrays = "var a[5]\nvar b[4]\nvar c[4]\nvar d[3]\nvar e[2]\nvar f[2]\n"
-  source = firmware.parse("{arrays}inc a\ninc b\ninc a\ninc b\ninc c\ninc d\ninc e\ninc f\nhalt")
+  source = parser.parse("{arrays}inc a\ninc b\ninc a\ninc b\ninc c\ninc d\ninc e\ninc f\nhalt")
   chip = Chip { banks: 2, bank_size: 10 }
   var rng = random.new(0)
   expect Affinity.new(source, chip, [0, 0, 0, 0, 0, 0]).grow_banks(edit rng) is none
@@ -101,14 +102,14 @@ test "arrays that only fit apart from those they're used with are still placed" 
 // The search doesn't promise the best, so the seeds are fixed. The last two chips are full.
 test "with shared bytes too, no placement of small firmware is better" {
   set_time_limit(120s)
-  source = firmware.parse(model.random_source(u64(each(0..12)), true))
+  source = parser.parse(model.random_source(u64(each(0..12)), true))
   (banks, own, shared) = each((3, 4, 1), (3, 3, 2), (2, 4, 2), (3, 2, 4))
   chip = Chip { banks, bank_size: own + shared, shared }
   expect sizes_before_and_after(source, chip).1 == fewest_words(source, chip)
 }
 
 fn shared_names(text: Str, chip: Chip) -> List<Text> {
-  source = firmware.parse(text)
+  source = parser.parse(text)
   var names = List<Text>()
   for i, home in improve_banks_and_sharing(source, chip, packing.pack(chip, source.variables)) {
     if home is none { names.push(source.variables[i].name) }

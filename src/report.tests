@@ -3,11 +3,12 @@ import ./firmware { Firmware }
 import ./image
 import ./isa { Bank, Chip, Home }
 import ./layout
+import ./parser
 import ./samples
 import ./switches
 
 fn built_from(source: Str, bank_size: isa.BankSize) -> Build {
-  build.build(firmware.parse(source), Chip { banks: 2, bank_size }, 100)
+  build.build(parser.parse(source), Chip { banks: 2, bank_size }, 100)
 }
 
 // With a switch for every access, the 7 statements gain 6 switches and a wide skip. In the declared
@@ -91,7 +92,7 @@ test "and with thousands of words" {
 }
 
 fn expect_real_counts(sample: samples.Sample) {
-  source = firmware.parse(sample.text)
+  source = parser.parse(sample.text)
   built = build.build(source, sample.chip, isa.max_words)
   text = summary(built)
 
@@ -118,7 +119,7 @@ fn expect_real_counts(sample: samples.Sample) {
 
 test "each bank's row has the variables that were put there, and their bytes" (seed: u64) {
   sample = samples.short(seed)
-  built = build.build(firmware.parse(sample.text), sample.chip, isa.max_words)
+  built = build.build(parser.parse(sample.text), sample.chip, isa.max_words)
   rows = summary(built).lines()
   for bank in 0..sample.chip.banks {
     var names = List<Text>(), end = 0
@@ -151,8 +152,7 @@ test "a listing shows the words that were added" {
 }
 
 test "the shared bytes get a row even if it's empty, and a bank's row leaves them out" {
-  built =
-    build.build(firmware.parse("var a\nhalt"), Chip { banks: 2, bank_size: 12, shared: 10 }, 9)
+  built = build.build(parser.parse("var a\nhalt"), Chip { banks: 2, bank_size: 12, shared: 10 }, 9)
   expect summary(built)
     .starts_with("bank 0   1/2 bytes  a\nbank 1   0/2 bytes\nshared  0/10 bytes\n\n")
 }

@@ -1,9 +1,9 @@
 import ./build
-import ./firmware
 import ./model { small_chip }
+import ./parser
 
 fn built_from(source: Str) -> Program {
-  build.build(firmware.parse(source), small_chip, 1000).program
+  build.build(parser.parse(source), small_chip, 1000).program
 }
 
 fn passes(built: Program) -> Bool { is_safe(built, find_evidence(built.image.code)) }

@@ -1,9 +1,10 @@
 import ./build
 import ./model
+import ./parser
 import ./samples
 
 fn clears_a(code: Str) -> Bool {
-  statements(firmware.parse("var n = 5\n{code}\nhalt\nhalt")).size == 3
+  statements(parser.parse("var n = 5\n{code}\nhalt\nhalt")).size == 3
 }
 
 test "A is cleared for just the instructions that read it" {
@@ -30,13 +31,13 @@ test clears_a {
 }
 
 test "nothing is added if every value is zero, even if A is read" {
-  expect statements(firmware.parse("var a = 0\nvar b[2] = 0 0\nout\nhalt")).is_empty()
+  expect statements(parser.parse("var a = 0\nvar b[2] = 0 0\nout\nhalt")).is_empty()
 }
 
 // With `bank 1` in place of each instruction that sets A, bank 0 is selected just while it's unset.
 test "A is cleared just when some path reads it first" (seed: u64, has_recursion: Bool) {
   text = model.random_source(seed, has_recursion)
-  code = firmware.parse(text).statements.map(statement => statement.instruction)
+  code = parser.parse(text).statements.map(statement => statement.instruction)
   mnemonics = code.map(instruction => Text(instruction.disassemble().cut(' ').0))
   marked = List.filled_by(code.size, at => {
     if ["load", "in"].has(mnemonics[at]) { Instruction.select(1) } else { code[at] }
@@ -54,7 +55,7 @@ test "A is cleared just when some path reads it first" (seed: u64, has_recursion
 test "counting the startup code and the firmware apart gives the size of real code" (seed: u64) {
   set_time_limit(120s)
   sample = samples.with_any_values(seed)
-  source = firmware.parse(sample.text)
+  source = parser.parse(sample.text)
   built = build.build(source, sample.chip, isa.max_words).program
   homes = built.places.map(place => place.bank)
   expect count_in_two_parts(source, homes) == built.image.code.size

@@ -1,5 +1,7 @@
+import ./parser
+
 fn demanded_at(source: Str) -> List<Size> {
-  find_demands(firmware.parse("var a\n{source}"), [0]).map(demand => demand.at)
+  find_demands(parser.parse("var a\n{source}"), [0]).map(demand => demand.at)
 }
 
 test demanded_at {
@@ -14,7 +16,7 @@ test demanded_at {
 
 // Returns the statements that get a switch, with a in bank 0, b in bank 1 and s shared.
 fn switched_at(source: Str) -> List<Size> {
-  parsed = firmware.parse("var a\nvar b\nvar s\n{source}")
+  parsed = parser.parse("var a\nvar b\nvar s\n{source}")
   switches = where_needed(parsed.statements, [0, 1, none])
   List.filled_by(switches.size, at => Size(at)).filter(at => switches[at] is not none)
 }

@@ -1,10 +1,11 @@
 import random
 import ./model
+import ./parser
 import ./placement
 import ./samples
 
 fn expect_true_counts(text: Str, seed: u64) {
-  source = firmware.parse(text)
+  source = parser.parse(text)
   var rng = random.new(seed)
   homes: List<Home> = [none, none, 0, 1, 7]
   start = source.variables.map(_ => homes[rng.below(homes.size)])
@@ -25,7 +26,7 @@ test "the count stays true as variables move" (seed: u64) {
 }
 
 test "a bank is forgotten in a loop that only uses shared variables" {
-  source = firmware.parse("var a\nvar s\nvar b\ninc a\nwait: skipz s\njump wait\ninc b\nhalt")
+  source = parser.parse("var a\nvar s\nvar b\ninc a\nwait: skipz s\njump wait\ninc b\nhalt")
   var tally = Tally.new(source.statements, [1, none, 0])
   expect tally.words == 2
   tally.move(0, 0)

@@ -19,10 +19,10 @@ test "every kind of line" {
     var later
     """
 
-  firmware = parse(source)
-  expect firmware.variables
+  parsed = parse(source)
+  expect parsed.variables
     == [Variable { name: "log", size: 3, line: 4 }, Variable { name: "later", size: 1, line: 15 }]
-  expect firmware.statements == [
+  expect parsed.statements == [
     Statement { line: 5, instruction: :compute(:load, :literal(';')) },
     Statement { line: 6, instruction: :skip(:less, :memory(Cell { offset: 0 })), variable: 1 },
     Statement { line: 8, instruction: :update(:store, Cell { offset: 2 }), variable: 0 },
@@ -208,10 +208,10 @@ test "every byte can be written in each way, as a value or as an index" {
     var ways: List<Text> = ["{value}", "0x{value.hex(2)}", "named"]
     if 32 <= value < 127 { ways.push("'{Char(u8(value))}'") }
     for way in ways {
-      firmware = parse("const named = {value}\nvar a\nvar b[256]\nadd {way}\ninc b[{way}]\nhalt")
-      expect firmware.statements[0].instruction == :compute(:add, :literal(u8(value)))
-      expect firmware.statements[1].instruction == :update(:increment, Cell { offset: u8(value) })
-      expect firmware.statements[1].variable == 1
+      parsed = parse("const named = {value}\nvar a\nvar b[256]\nadd {way}\ninc b[{way}]\nhalt")
+      expect parsed.statements[0].instruction == :compute(:add, :literal(u8(value)))
+      expect parsed.statements[1].instruction == :update(:increment, Cell { offset: u8(value) })
+      expect parsed.statements[1].variable == 1
     }
   }
 }
@@ -238,11 +238,11 @@ test "firmware has every instruction that an editor shows, or is refused" (seed:
     }
   }
 
-  firmware = parse("{source}out\nhalt") catch _ {
+  parsed = parse("{source}out\nhalt") catch _ {
     expect not is_usual
     return
   }
 
-  expect firmware.statements.map(statement => statement.instruction)
+  expect parsed.statements.map(statement => statement.instruction)
     == List.filled_by(count, i => Instruction.compute(:add, :literal(u8(i)))) + [:output, :halt]
 }
