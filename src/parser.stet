@@ -7,26 +7,28 @@ pub data Mistake { line: Size, message: Text }
 const byte_order_mark = "\u{FEFF}"
 const var_usage = "expected var NAME[SIZE] shared = VALUE ..., with only NAME required"
 
-type Meaning = constant(u8) | variable(Size) | label(Size)
 type Kind = constant | variable | label
 type Operation = compute(Compute) | skip(Test) | update(Update)
+
+// The value is a constant's byte, or the position of a variable or of a label's instruction. It's
+// none until the line that declares the name has been read.
+data Meaning { kind: Kind, value: Size? = none }
 
 // An instruction that's waiting for the names that are declared after it.
 data Pending { line: Size, words: List<Str> }
 
 type Parser {
-  kinds: Map<Text, Kind>,  // For every name, even one whose line is yet to come.
+  names: Map<Text, Meaning>,  // Every name, even one whose line is yet to come.
   line: Size = 0,
-  names: Map<Text, Meaning> = Map(),
   variables: List<Variable> = [],
 }
   claim every _, meaning in @names {
-    if meaning is :variable(it) { it < @variables.size }
+    if meaning.kind is :variable and meaning.value is some(it) { it < @variables.size }
   }
 
 pub fn parse(source: [u8]) -> Firmware fails Mistake {
   text = source.strip_prefix(byte_order_mark) else source
-  var parser = Parser { kinds: find_kinds(text) }, pending = List<Pending>()
+  var parser = Parser { names: find_names(text) }, pending = List<Pending>()
   for bytes in text.split('\n') {
     parser.line += 1
     line = bytes.utf8() else fail parser.mistake("this line isn't UTF-8")
@@ -55,23 +57,28 @@ pub fn parse(source: [u8]) -> Firmware fails Mistake {
   Firmware.new(parser.variables, statements)
 }
 
-// Returns what each name is first declared as, even by a line that has a mistake. It's only for
-// choosing the words of a refusal.
-fn find_kinds(source: [u8]) -> Map<Text, Kind> {
-  var kinds = Map<Text, Kind>()
+// Returns the kind of name that a line declares, and the word for that name, which is empty if it's
+// missing. The rest of the line isn't checked.
+fn find_declaration(words: [Str]) -> (Kind, Str)? {
+  match try words.first() {
+    "const" => (:constant, words.get(1) else "")
+    "var" => (:variable, words.get(1) else "")
+    first => (:label, try first.strip_suffix(":"))
+  }
+}
+
+// Returns what each name is first declared as, even by a line that has a mistake. That lets a
+// refusal tell a name that's declared too late from one that's never declared.
+fn find_names(source: [u8]) -> Map<Text, Meaning> {
+  var names = Map<Text, Meaning>()
   for bytes in source.split('\n') {
     line = bytes.utf8_lossy()
-    (word, kind) = match split_words(line) {
-      ["const", first, ..] => (first, Kind.constant)
-      ["var", first, ..] => (first, Kind.variable)
-      [first, ..] if first.strip_suffix(":") is some(name) => (name, Kind.label)
-      else => continue
-    }
-
-    _ = kinds.get_or_insert(word.cut('[').0.cut('=').0, kind)
+    words = split_words(line)
+    (kind, word) = find_declaration(words) else continue
+    _ = names.get_or_insert(word.cut('[').0.cut('=').0, Meaning { kind })
   }
 
-  kinds
+  names
 }
 
 // Some editors show such a line as two and some as one, so it's unclear where a comment would end.
@@ -111,15 +118,17 @@ fn Parser.mistake(self, message: Str) -> Mistake { Mistake { line: @line, messag
 
 // Records the names that a line declares, and returns the words of its instruction, if it has one.
 fn Parser.declare_names(edit self, words: [Str], position: Size) -> [Str] fails Mistake {
-  match words {
-    ["const", name, "=", value] => @declare(name, :constant(@byte(value)))
-    ["const", ..] => fail @mistake("expected const NAME = VALUE")
-    ["var", ..] => @declare_variable(words[1..])
-    [first, ..] if first.strip_suffix(":") is some(name) => {
-      @declare(name, :label(position))
+  (kind, name) = find_declaration(words) else return words
+  match kind {
+    :constant => {
+      [_, _, "=", value] = words else fail @mistake("expected const NAME = VALUE")
+      @declare(name, :constant, @byte(value))
+    }
+    :variable => @declare_variable(words[1..])
+    :label => {
+      @declare(name, :label, position)
       return words[1..]
     }
-    else => return words
   }
 
   words[..0]
@@ -134,7 +143,7 @@ fn Parser.declare_variable(edit self, words: [Str]) fails Mistake {
     else => fail @mistake(var_usage)
   }
 
-  is_mark_misplaced = written.has("shared") and @kinds.get("shared") != :constant
+  is_mark_misplaced = written.has("shared") and @names.get("shared")?.kind != :constant
   if is_mark_misplaced or is_misshapen(words[0]) { fail @mistake(var_usage) }
 
   (name, subscript) = @split_subscript(words[0])
@@ -146,21 +155,29 @@ fn Parser.declare_variable(edit self, words: [Str]) fails Mistake {
   }
 
   @variables.push(Variable { name, size, is_marked, values, line: @line })
-  @declare(name, :variable(@variables.size - 1))
+  @declare(name, :variable, @variables.size - 1)
 }
 
 // Whether a variable's NAME[SIZE] has empty brackets, or runs on into the rest of its line.
 fn is_misshapen(word: Str) -> Bool {
+  // SIZE can be a quoted character, as in a['=']. That's a number and not punctuation, so a digit
+  // stands in for it. Leaving it out would make the brackets look empty.
   unquoted = word.replace("'='", "0").replace("']'", "0")
   unquoted.has('=') or unquoted.ends_with("[]") or (unquoted.has(']') and not word.ends_with("]"))
 }
 
-fn Parser.declare(edit self, name: Str, meaning: Meaning) fails Mistake {
-  proved require if meaning is :variable(it) { it < @variables.size }
+fn Parser.declare(edit self, name: Str, kind: Kind, value: Size) fails Mistake {
+  proved require if kind is :variable { value < @variables.size }
 
   if not is_name(name) { fail @mistake("`{name}` can't be a name") }
-  if @names.has(name) { fail @mistake("`{name}` is already declared") }
-  @names[name] = meaning
+  if @names.get(name)?.value is not none { fail @mistake("`{name}` is already declared") }
+  @names[name] = Meaning { kind, value }
+}
+
+// Returns none unless the name has been declared as that kind by now.
+fn Parser.look_up(self, name: Str, kind: Kind) -> Size? {
+  meaning = try @names.get(name)
+  if meaning.kind == kind { meaning.value } else { none }
 }
 
 // x stands for the index register.
@@ -214,7 +231,7 @@ fn Parser.statement_with_operand(self, operation: Operation, word: Str) -> State
 }
 
 fn Parser.target(self, name: Str, statement_count: Size) -> Address fails Mistake {
-  some(:label(position)) = @names.get(name) else fail @mistake("`{name}` isn't a label")
+  position = @look_up(name, :label) else fail @mistake("`{name}` isn't a label")
   if position >= statement_count { fail @mistake("no instruction follows `{name}`") }
   position
 }
@@ -223,7 +240,7 @@ fn Parser.target(self, name: Str, statement_count: Size) -> Address fails Mistak
 fn Parser.operand(self, word: Str) -> (Operand, Size?) fails Mistake {
   if word.starts_with("'") { return (:literal(@byte(word)), none) }
   (name, subscript) = @split_subscript(word)
-  some(:variable(variable)) = @names.get(name) else {
+  variable = @look_up(name, :variable) else {
     if subscript is not none { fail @mistake("`{name}` isn't a variable") }
     return (:literal(@byte(word)), none)
   }
@@ -251,10 +268,10 @@ fn Parser.byte(self, word: Str) -> u8 fails Mistake {
 
 fn Parser.number(self, word: Str) -> Int fails Mistake {
   if word.bytes is ['\'', character, '\''] { return character }
-  if @names.get(word) is some(:constant(value)) { return value }
+  if @look_up(word, :constant) is some(value) { return value }
   if is_name(word) {
-    kind = @kinds.get(word) else fail @mistake("`{word}` isn't declared")
-    if kind is :constant {
+    meaning = @names.get(word) else fail @mistake("`{word}` isn't declared")
+    if meaning.kind is :constant {
       fail @mistake("`{word}` has to be declared before this line")
     }
   }
