@@ -1,9 +1,9 @@
-import ./model { small_chip }
 import ./packing
 import ./parser
+import ./samples { small_chip }
 
 test "the running totals stay true, and no bank stays overfull" (seed: u64) {
-  source = parser.parse(model.random_source(seed, true))
+  source = parser.parse(samples.tangled(seed, true))
   start = packing.pack(small_chip, source.variables)
   ties = Affinity.new(source, small_chip, start)
   if ties.groups.is_empty() { return }

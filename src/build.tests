@@ -1,10 +1,10 @@
 import random
 import ./interpreter
 import ./machine
-import ./model { small_chip }
+import ./model
 import ./parser
 import ./report
-import ./samples { Sample }
+import ./samples { Sample, small_chip }
 
 fn run(image: Image, input: [u8], max_steps: Size) -> (List<u8>, machine.Ending) {
   var output = List<u8>(), used = 0
@@ -51,7 +51,7 @@ fn expect_same_run(
 }
 
 test "the image does what the firmware says" (seed: u64, has_recursion: Bool) {
-  text = model.random_source(seed, has_recursion)
+  text = samples.tangled(seed, has_recursion)
   built = build(parser.parse(text), small_chip, isa.max_words).program
   var rng = random.new(seed)
   expect_same_run(text, built.image, List.filled_by(20, _ => u8(rng.below(4))), 500)
@@ -74,47 +74,8 @@ test "so does an image that needs every bit of an address" {
   expect_same_run(sample.text, image, sample.input, 20_000)
 }
 
-// If the samples stopped early, the two tests above would pass and show little.
-test "the samples run every instruction, with every kind of operand" {
-  var seen = Set<(Text, Text)>(), endings = Set<interpreter.Ending>()
-  for seed in 0..100 {
-    sample = samples.short(u64(seed))
-    lines = interpreter.Interpreter.new(sample.text).lines
-    found = interpreter.run(sample.text, sample.input, 1000)
-    endings.add(found.ending)
-    for at in found.executed { seen.add((lines[at].mnemonic, kind_of(lines[at].operand))) }
-  }
-
-  for kind in ["number", "direct", "indexed"] {
-    for mnemonic in samples.computes + samples.skips + ["index"] {
-      expect seen.has((mnemonic, kind))
-    }
-  }
-
-  for mnemonic in samples.updates {
-    expect seen.has((mnemonic, "direct")) and seen.has((mnemonic, "indexed"))
-  }
-
-  expect endings.has(:halted) and endings.has(:out_of_input) and endings.has(:stack_overflow)
-}
-
-fn kind_of(operand: Str) -> Text {
-  if operand.ends_with("[x]") {
-    "indexed"
-  } else if operand.starts_with("v") {
-    "direct"
-  } else {
-    "number"
-  }
-}
-
-test "the long samples run most of their instructions" {
-  sample = samples.long(u64(each(0..8)))
-  expect interpreter.run(sample.text, sample.input, 20_000).executed.size > 1500
-}
-
 test "every path brings each access its variable's bank" (seed: u64, has_recursion: Bool) {
-  source = parser.parse(model.random_source(seed, has_recursion))
+  source = parser.parse(samples.tangled(seed, has_recursion))
   built = build(source, small_chip, isa.max_words).program
   for address, banks in model.possible_banks(built.image.code) {
     if built.image.code[address].cell() is none { continue }
@@ -124,14 +85,14 @@ test "every path brings each access its variable's bank" (seed: u64, has_recursi
 }
 
 test "some path brings each switch another bank" (seed: u64) {
-  built = build(parser.parse(model.random_source(seed, false)), small_chip, isa.max_words).program
+  built = build(parser.parse(samples.tangled(seed, false)), small_chip, isa.max_words).program
   for address, banks in model.possible_banks(built.image.code) {
     if built.image.code[address] is :select(bank) { expect banks.any(other => other != bank) }
   }
 }
 
 test "the two ways of following paths agree where there's no recursion" (seed: u64) {
-  built = build(parser.parse(model.random_source(seed, false)), small_chip, isa.max_words).program
+  built = build(parser.parse(samples.tangled(seed, false)), small_chip, isa.max_words).program
   expect model.possible_banks_at_any_depth(built.image.code)
     == model.possible_banks(built.image.code)
 }
@@ -148,7 +109,7 @@ fn expect_just_the_needed_switches(built: Program) {
 }
 
 test "no switch is missing or needless, with recursion or on any chip" (seed: u64) {
-  tangled = parser.parse(model.random_source(seed, true))
+  tangled = parser.parse(samples.tangled(seed, true))
   expect_just_the_needed_switches(build(tangled, small_chip, isa.max_words).program)
   expect_just_the_needed_switches(built_from(samples.short(seed)).program)
 }
@@ -208,7 +169,7 @@ test "so does tangled firmware with shared bytes" (seed: u64, has_recursion: Boo
   var rng = random.new(seed)
   shared = rng.between(1, 6)
   chip = Chip { banks: 3, bank_size: 3 + shared, shared }
-  text = model.random_source(seed, has_recursion)
+  text = samples.tangled(seed, has_recursion)
   expect_a_right_build(Sample { text, chip, input: List.filled_by(20, _ => u8(rng.below(4))) }, 500)
 }
 
@@ -219,7 +180,7 @@ test "so does long firmware with shared bytes" {
 
 test "firmware that just fits in its words still does with shared bytes added" (seed: u64) {
   set_time_limit(120s)
-  source = parser.parse(model.random_source(seed, true))
+  source = parser.parse(samples.tangled(seed, true))
   words = build(source, small_chip, isa.max_words).program.image.code.size
   shared = Int(seed % 12) + 1
   chip = Chip { banks: small_chip.banks, bank_size: small_chip.bank_size + shared, shared }
@@ -249,7 +210,7 @@ test "switches count against program memory" {
 }
 
 test "the size that savings are counted from is a real build's" (seed: u64) {
-  source = parser.parse(model.random_source(seed, true))
+  source = parser.parse(samples.tangled(seed, true))
   built = build(source, small_chip, isa.max_words)
   banks = built.program.places.map(place => place.bank)
   chosen = switches.for_every_access(source.statements, banks)
@@ -274,12 +235,12 @@ test "code can fill the last word of the largest chip, and no more" {
   expect build(far_targets(4090), small_chip, isa.max_words) fails TooLong { words: 4097 }
 }
 
-// A change to samples.tests or model.tests that draws other firmware needs a new total, from a
+// A change to samples.tests that draws other firmware needs a new total, from a
 // program that passes this.
 test "on the whole, code is no longer than it was" {
   var words = 0
   for seed in 0..20 {
-    tangled = parser.parse(model.random_source(u64(seed), true))
+    tangled = parser.parse(samples.tangled(u64(seed), true))
     words += build(tangled, small_chip, isa.max_words).program.image.code.size
     words += built_from(samples.short(u64(seed))).program.image.code.size
   }

@@ -1,8 +1,8 @@
 import random
 import ./build
 import ./firmware { Statement }
-import ./model { small_chip }
 import ./parser
+import ./samples { small_chip }
 
 // The lines of the calls that overflow the stack, in the image that's built from `text`.
 fn deep_lines(text: Str) -> List<Size>? {

@@ -1,9 +1,9 @@
 import random
 import ./isa { Bank }
 import ./layout
-import ./model { small_chip }
 import ./packing
 import ./parser
+import ./samples { small_chip }
 
 // Returns the size of the code in the order of declaration, and after placement.
 fn sizes_before_and_after(source: Firmware, chip: Chip) -> (Size, Size) {
@@ -15,7 +15,7 @@ fn sizes_before_and_after(source: Firmware, chip: Chip) -> (Size, Size) {
 }
 
 test "placement fits, and never makes the code longer" (seed: u64) {
-  source = parser.parse(model.random_source(seed, true))
+  source = parser.parse(samples.tangled(seed, true))
   (before, after) = sizes_before_and_after(source, small_chip)
   expect after <= before
 }
@@ -76,7 +76,7 @@ fn fewest_words(source: Firmware, chip: Chip, chosen: [Home] = []) -> Size? {
 
 // The search doesn't promise the best, so the seeds are fixed.
 test "on small firmware, no placement is better" {
-  source = parser.parse(model.random_source(u64(each(0..40)), true))
+  source = parser.parse(samples.tangled(u64(each(0..40)), true))
   expect sizes_before_and_after(source, small_chip).1 == fewest_words(source, small_chip)
 }
 
@@ -84,7 +84,7 @@ test "on small firmware, no placement is better" {
 // search doesn't promise the best, so the seeds are fixed.
 test "on a chip that's mostly empty, the placement is as good as any in four banks" {
   set_time_limit(120s)
-  source = parser.parse(model.random_source(u64(each(0..10)), true))
+  source = parser.parse(samples.tangled(u64(each(0..10)), true))
   best = fewest_words(source, Chip { banks: 4, bank_size: 4 }) else panic("it fits in three")
   expect choose(source, Chip { banks: 8, bank_size: 4 }).words <= best
 }
@@ -102,7 +102,7 @@ test "arrays that only fit apart from those they're used with are still placed" 
 // The search doesn't promise the best, so the seeds are fixed. The last two chips are full.
 test "with shared bytes too, no placement of small firmware is better" {
   set_time_limit(120s)
-  source = parser.parse(model.random_source(u64(each(0..12)), true))
+  source = parser.parse(samples.tangled(u64(each(0..12)), true))
   (banks, own, shared) = each((3, 4, 1), (3, 3, 2), (2, 4, 2), (3, 2, 4))
   chip = Chip { banks, bank_size: own + shared, shared }
   expect sizes_before_and_after(source, chip).1 == fewest_words(source, chip)

@@ -1,6 +1,6 @@
 import ./build
-import ./model { small_chip }
 import ./parser
+import ./samples { small_chip }
 
 fn built_from(source: Str) -> Program {
   build.build(parser.parse(source), small_chip, 1000).program
@@ -9,7 +9,7 @@ fn built_from(source: Str) -> Program {
 fn passes(built: Program) -> Bool { is_safe(built, find_evidence(built.image.code)) }
 
 test "taking out any switch, or changing its bank, is noticed" (seed: u64) {
-  built = built_from(model.random_source(seed, true))
+  built = built_from(samples.tangled(seed, true))
   expect passes(built)
   for address, instruction in built.image.code {
     :select(bank) = instruction else continue

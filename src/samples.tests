@@ -1,8 +1,9 @@
-// Random firmware, short or long, for any chip, with every instruction. It's orderly enough that
-// most of it runs. model.tests has small, tangled firmware.
+// Draws random firmware of two kinds. A `short` or `long` sample is for any chip, has every
+// instruction, and is orderly enough that most of it runs. `tangled` firmware is small, and its
+// jumps and calls can land anywhere.
 import random
+import ./interpreter
 import ./isa { Chip }
-import ./model
 
 pub data Sample { text: Text, chip: Chip, input: List<u8> }
 
@@ -47,7 +48,7 @@ pub fn of_any_kind(seed: u64) -> Sample {
     else => {
       shared = rng.below(2)
       Sample {
-        text: model.random_source(seed, rng.chance(0.5)),
+        text: tangled(seed, rng.chance(0.5)),
         chip: Chip { banks: 3, bank_size: 4 + shared, shared },
         input: List.filled_by(20, _ => u8(rng.below(4))),
       }
@@ -196,3 +197,89 @@ fn Writer.cell(edit self) -> Text {
 }
 
 fn Writer.one_of(edit self, choices: [Text]) -> Text { choices[@rng.below(choices.size)] }
+
+// Whatever `tangled` declares fits in this chip, but never in one bank.
+pub const small_chip = Chip { banks: 3, bank_size: 4 }
+
+const tangled_variables: Text = "var a\nvar list[3]\nvar b\nvar c\nvar pair[2]\nvar d\nvar e\n"
+const tangled_cells: List<Text> = ["a", "b", "c", "d", "e", "list[2]", "list[x]", "pair", "pair[x]"]
+pub const tangled_routines = 4
+
+// Every line has a label, so a jump can land anywhere, such as behind a skip or in another routine.
+// Without recursion, control only passes to later routines.
+pub fn tangled(seed: u64, has_recursion: Bool) -> Text {
+  var rng = random.new(seed), source = tangled_variables
+  length = rng.between(2, 12)
+  for routine in 0..tangled_routines {
+    for line in 0..length {
+      source.add("r{routine}_{line}: ")
+      source.add(tangled_line(edit rng, routine, length, has_recursion))
+      source.add("\n")
+    }
+
+    source.add("r{routine}_{length}: out\n")
+    source.add(if routine == 0 { "in\njump r0_0\n" } else { "ret\n" })
+  }
+
+  source
+}
+
+fn tangled_line(edit rng: random.Rng, routine: Int, length: Int, has_recursion: Bool) -> Text {
+  cell = tangled_cells[rng.below(tangled_cells.size)]
+  skip = isa.Test.all[rng.below(isa.Test.all.size)].mnemonic
+  other = rng.between(if has_recursion { 1 } else { routine + 1 }, tangled_routines + 1)
+  match rng.below(20) {
+    0 => "in"
+    1 => "out"
+    2 => "index {rng.below(2)}"
+    3 | 4 => "store {cell}"
+    5 => "inc {cell}"
+    6 => "dec {cell}"
+    7 => "load {cell}"
+    8 | 9 => "add {cell}"
+    10 | 11 => "{skip} {cell}"
+    12 | 13 => "{skip} {rng.below(4)}"
+    14 => "jump r{routine}_{rng.between(0, length)}"
+    15 if routine > 0 => "ret"
+    16 if routine > 0 and other < tangled_routines => "jump r{other}_{rng.below(length)}"
+    17..=19 if other < tangled_routines => "call r{other}_0"
+    else => "out"
+  }
+}
+
+// If the samples stopped early, the tests that run them would pass and show little.
+test "the samples run every instruction, with every kind of operand" {
+  var seen = Set<(Text, Text)>(), endings = Set<interpreter.Ending>()
+  for seed in 0..100 {
+    sample = short(u64(seed))
+    lines = interpreter.Interpreter.new(sample.text).lines
+    found = interpreter.run(sample.text, sample.input, 1000)
+    endings.add(found.ending)
+    for at in found.executed { seen.add((lines[at].mnemonic, kind_of(lines[at].operand))) }
+  }
+
+  for kind in ["number", "direct", "indexed"] {
+    for mnemonic in computes + skips + ["index"] { expect seen.has((mnemonic, kind)) }
+  }
+
+  for mnemonic in updates {
+    expect seen.has((mnemonic, "direct")) and seen.has((mnemonic, "indexed"))
+  }
+
+  expect endings.has(:halted) and endings.has(:out_of_input) and endings.has(:stack_overflow)
+}
+
+fn kind_of(operand: Str) -> Text {
+  if operand.ends_with("[x]") {
+    "indexed"
+  } else if operand.starts_with("v") {
+    "direct"
+  } else {
+    "number"
+  }
+}
+
+test "the long samples run most of their instructions" {
+  sample = long(u64(each(0..8)))
+  expect interpreter.run(sample.text, sample.input, 20_000).executed.size > 1500
+}

@@ -1,12 +1,12 @@
 import ./layout
-import ./model
 import ./packing
 import ./parser
+import ./samples
 
 test "the running totals stay true, everything fits, and a marked variable stays shared" (
   seed: u64,
 ) {
-  source = parser.parse(model.random_source(seed, true).replace("var c\n", "var c shared\n"))
+  source = parser.parse(samples.tangled(seed, true).replace("var c\n", "var c shared\n"))
   chip = Chip { banks: 2, bank_size: 7, shared: 4 }
   var rng = random.new(seed), plan = Plan.new(source, chip, packing.pack(chip, source.variables))
   usage = Usage.new(source, edit rng)

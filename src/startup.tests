@@ -36,7 +36,7 @@ test "nothing is added if every value is zero, even if A is read" {
 
 // With `bank 1` in place of each instruction that sets A, bank 0 is selected just while it's unset.
 test "A is cleared just when some path reads it first" (seed: u64, has_recursion: Bool) {
-  text = model.random_source(seed, has_recursion)
+  text = samples.tangled(seed, has_recursion)
   code = parser.parse(text).statements.map(statement => statement.instruction)
   mnemonics = code.map(instruction => Text(instruction.disassemble().cut(' ').0))
   marked = List.filled_by(code.size, at => {

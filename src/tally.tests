@@ -1,5 +1,4 @@
 import random
-import ./model
 import ./parser
 import ./placement
 import ./samples
@@ -21,7 +20,7 @@ fn expect_true_counts(text: Str, seed: u64) {
 }
 
 test "the count stays true as variables move" (seed: u64) {
-  expect_true_counts(model.random_source(seed, true), seed)
+  expect_true_counts(samples.tangled(seed, true), seed)
   expect_true_counts(samples.short(seed).text, seed)
 }
 
