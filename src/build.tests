@@ -1,25 +1,11 @@
 import random
+import ./helpers { built_from, run_image }
 import ./interpreter
 import ./machine
 import ./model
 import ./parser
 import ./report
 import ./samples { Sample, small_chip }
-
-fn run(image: Image, input: [u8], max_steps: Size) -> (List<u8>, machine.Ending) {
-  var output = List<u8>(), used = 0
-  ending = machine.run(
-    image,
-    max_steps,
-    () => {
-      used += 1
-      input.get(used - 1)
-    },
-    byte => output.push(byte),
-  )
-
-  (output, ending)
-}
 
 // A statement takes from one to three of the machine's steps, after `startup_words` of them.
 fn expect_same_run(
@@ -30,14 +16,14 @@ fn expect_same_run(
   startup_words: Size = 0,
 ) {
   expected = interpreter.run(text, input, max_steps)
-  (output, ending) = run(image, input, startup_words + 3 * max_steps)
+  (output, ending) = run_image(image, input, startup_words + 3 * max_steps)
   match expected.ending {
     :halted => expect ending == :halted
     :out_of_input => expect ending == :out_of_input
     :stack_overflow => expect ending is :faulted(_, :stack_overflow)
     :stack_underflow => expect ending is :faulted(_, :stack_underflow)
     :out_of_steps => {
-      (early_output, early_ending) = run(image, input, startup_words + max_steps)
+      (early_output, early_ending) = run_image(image, input, startup_words + max_steps)
       expect early_ending == :out_of_steps and expected.output.starts_with(early_output)
     }
     :outside_array => {}
@@ -52,24 +38,25 @@ fn expect_same_run(
 
 test "the image does what the firmware says" (seed: u64, has_recursion: Bool) {
   text = samples.tangled(seed, has_recursion)
-  built = build(parser.parse(text), small_chip, isa.max_words).program
+  built = built_from(text, small_chip).program
   var rng = random.new(seed)
   expect_same_run(text, built.image, List.filled_by(20, _ => u8(rng.below(4))), 500)
 }
 
-fn built_from(sample: Sample) -> Build {
-  build(parser.parse(sample.text), sample.chip, isa.max_words)
-}
-
 test "the image does what the firmware says, on any chip" (seed: u64) {
   sample = samples.short(seed)
-  expect_same_run(sample.text, built_from(sample).program.image, sample.input, 1000)
+  expect_same_run(
+    sample.text,
+    built_from(sample.text, sample.chip).program.image,
+    sample.input,
+    1000,
+  )
 }
 
 test "so does an image that needs every bit of an address" {
   set_time_limit(120s)
   sample = samples.long(u64(each(0..8)))
-  image = built_from(sample).program.image
+  image = built_from(sample.text, sample.chip).program.image
   expect image.code.size > isa.max_words / 2
   expect_same_run(sample.text, image, sample.input, 20_000)
 }
@@ -85,14 +72,14 @@ test "every path brings each access its variable's bank" (seed: u64, has_recursi
 }
 
 test "some path brings each switch another bank" (seed: u64) {
-  built = build(parser.parse(samples.tangled(seed, false)), small_chip, isa.max_words).program
+  built = built_from(samples.tangled(seed, false), small_chip).program
   for address, banks in model.possible_banks(built.image.code) {
     if built.image.code[address] is :select(bank) { expect banks.any(other => other != bank) }
   }
 }
 
 test "the two ways of following paths agree where there's no recursion" (seed: u64) {
-  built = build(parser.parse(samples.tangled(seed, false)), small_chip, isa.max_words).program
+  built = built_from(samples.tangled(seed, false), small_chip).program
   expect model.possible_banks_at_any_depth(built.image.code)
     == model.possible_banks(built.image.code)
 }
@@ -109,14 +96,15 @@ fn expect_just_the_needed_switches(built: Program) {
 }
 
 test "no switch is missing or needless, with recursion or on any chip" (seed: u64) {
-  tangled = parser.parse(samples.tangled(seed, true))
-  expect_just_the_needed_switches(build(tangled, small_chip, isa.max_words).program)
-  expect_just_the_needed_switches(built_from(samples.short(seed)).program)
+  expect_just_the_needed_switches(built_from(samples.tangled(seed, true), small_chip).program)
+  sample = samples.short(seed)
+  expect_just_the_needed_switches(built_from(sample.text, sample.chip).program)
 }
 
 test "nor in long firmware" {
   set_time_limit(120s)
-  expect_just_the_needed_switches(built_from(samples.long(u64(each(8..12)))).program)
+  sample = samples.long(u64(each(8..12)))
+  expect_just_the_needed_switches(built_from(sample.text, sample.chip).program)
 }
 
 // A switch is for the first access from there on that isn't to a shared byte, with only skips and
@@ -140,7 +128,7 @@ fn first_address(built: Program, sample: Sample) -> Size {
 }
 
 fn expect_a_right_build(sample: Sample, max_steps: Size) {
-  built = built_from(sample).program
+  built = built_from(sample.text, sample.chip).program
   expect_same_run(sample.text, built.image, sample.input, max_steps, first_address(built, sample))
   expect_just_the_needed_switches(built)
   expect_no_switch_for_shared_bytes(built)
@@ -190,7 +178,7 @@ test "firmware that just fits in its words still does with shared bytes added" (
 test "firmware that just fits in its words still does with more banks" (seed: u64) {
   set_time_limit(120s)
   sample = samples.of_any_kind(seed)
-  words = built_from(sample).program.image.code.size
+  words = built_from(sample.text, sample.chip).program.image.code.size
   chip = sample.chip.with_banks(min(sample.chip.banks + 1 + Int(seed % 3), isa.max_banks))
   built = build(parser.parse(sample.text), chip, words).program
   expect built.image.chip == chip and built.image.code.size <= words
@@ -240,9 +228,9 @@ test "code can fill the last word of the largest chip, and no more" {
 test "on the whole, code is no longer than it was" {
   var words = 0
   for seed in 0..20 {
-    tangled = parser.parse(samples.tangled(u64(seed), true))
-    words += build(tangled, small_chip, isa.max_words).program.image.code.size
-    words += built_from(samples.short(u64(seed))).program.image.code.size
+    sample = samples.short(u64(seed))
+    words += built_from(samples.tangled(u64(seed), true), small_chip).program.image.code.size
+    words += built_from(sample.text, sample.chip).program.image.code.size
   }
 
   expect words <= 3512
@@ -276,7 +264,7 @@ test "with starting values, the image does what the firmware says" (seed: u64) {
 test "every variable has its starting value at the first instruction" (seed: u64) {
   set_time_limit(120s)
   sample = samples.with_any_values(seed)
-  built = built_from(sample).program
+  built = built_from(sample.text, sample.chip).program
   first = first_address(built, sample)
   var mite = machine.Machine.new(sample.chip)
   for _ in 0..first { expect mite.step(built.image.code) == :nothing }
@@ -292,8 +280,8 @@ test "every variable has its starting value at the first instruction" (seed: u64
 test "starting values of zero change neither the image, the listing nor the report" (seed: u64) {
   set_time_limit(120s)
   sample = samples.of_any_kind(seed)
-  plain = built_from(sample)
-  zeroed = built_from(Sample { ..sample, text: samples.with_values(sample.text, seed, limit: 1) })
+  plain = built_from(sample.text, sample.chip)
+  zeroed = built_from(samples.with_values(sample.text, seed, limit: 1), sample.chip)
   expect image.encode(zeroed.program.image) == image.encode(plain.program.image)
   expect report.listing(zeroed.program) == report.listing(plain.program)
   expect report.summary(zeroed) == report.summary(plain)

@@ -1,22 +1,13 @@
+import ./helpers { run_image }
 import ./isa { Test }
 
+// Runs the code for up to 100 steps, on a chip with 2 banks of 4 bytes.
 fn try_code(
   code: [Instruction],
   input: [u8] = [],
   shared: isa.SharedSize = 0,
 ) -> (List<u8>, Ending) {
-  var output = List<u8>(), used = 0
-  ending = run(
-    Image { chip: Chip { banks: 2, bank_size: 4, shared }, code },
-    100,
-    () => {
-      used += 1
-      input.get(used - 1)
-    },
-    byte => output.push(byte),
-  )
-
-  (output, ending)
+  run_image(Image { chip: Chip { banks: 2, bank_size: 4, shared }, code }, input, 100)
 }
 
 fn load(value: u8) -> Instruction { :compute(:load, :literal(value)) }

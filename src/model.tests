@@ -59,3 +59,17 @@ pub fn possible_banks_at_any_depth(code: [Instruction]) -> List<Set<Int>> {
 
   banks
 }
+
+// Tries every home for every variable, but only one of the homes that have the same room. `room`
+// has the free bytes of each.
+pub fn can_fit(sizes: [BankSize], room: [Int]) -> Bool {
+  size = sizes.first() else return true
+  for home, free in room {
+    if free < size or room[..home].has(free) { continue }
+    var left = copy room
+    left[home] -= size
+    if can_fit(sizes[1..], left) { return true }
+  }
+
+  false
+}

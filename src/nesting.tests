@@ -1,12 +1,12 @@
 import random
-import ./build
 import ./firmware { Statement }
+import ./helpers { built_from }
 import ./parser
 import ./samples { small_chip }
 
 // The lines of the calls that overflow the stack, in the image that's built from `text`.
 fn deep_lines(text: Str) -> List<Size>? {
-  built = build.build(parser.parse(text), small_chip, isa.max_words)
+  built = built_from(text, small_chip)
   :too_deep(calls) = built.nesting else return none
   calls.map(call => built.program.source.statements[built.program.origins[call]].line)
 }

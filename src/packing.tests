@@ -1,5 +1,6 @@
 import random
 import ./layout
+import ./model
 import ./parser
 
 const chip = Chip { banks: 3, bank_size: 10 }
@@ -11,21 +12,9 @@ fn unmarked(sizes: [BankSize]) -> List<Variable> {
   sizes.map(size => Variable { name: "", size, line: 1 })
 }
 
-// Tries every bank for every variable.
-fn can_fit(sizes: [BankSize], rooms: [Int]) -> Bool {
-  size = sizes.first() else return true
-  for bank, free in rooms {
-    var left = copy rooms
-    left[bank] -= size
-    if free >= size and can_fit(sizes[1..], left) { return true }
-  }
-
-  false
-}
-
 test "variables are packed whenever they can be" (small_sizes: SmallSizes) {
   sizes = small_sizes.map(size => BankSize(size))
-  if can_fit(sizes, [10, 10, 10]) {
+  if model.can_fit(sizes, [10, 10, 10]) {
     expect layout.lay_out(chip, sizes, pack(chip, unmarked(sizes))) is not none
   } else {
     expect pack(chip, unmarked(sizes)) fails :too_many_bytes | :no_arrangement
@@ -41,7 +30,7 @@ test "and on other chips, whose banks they nearly fill" (seed: u64) {
     sizes.push(size)
   }
 
-  if can_fit(sizes, List.filled(other.banks, Int(other.bank_size))) {
+  if model.can_fit(sizes, List.filled(other.banks, Int(other.bank_size))) {
     expect layout.lay_out(other, sizes, pack(other, unmarked(sizes))) is not none
   } else {
     expect pack(other, unmarked(sizes)) fails :no_arrangement
@@ -105,7 +94,7 @@ test "with shared bytes too, variables are packed whenever they can be" (seed: u
     }
 
     others = variables.filter(it => not it.is_marked).map(it => it.size)
-    if can_fit(others, List.filled(sharing.banks, own) + [shared_room]) {
+    if model.can_fit(others, List.filled(sharing.banks, own) + [shared_room]) {
       homes = pack(sharing, variables)
       expect layout.lay_out(sharing, sizes, homes) is not none
       for i, variable in variables { expect homes[i] is none or not variable.is_marked }

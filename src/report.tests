@@ -1,5 +1,6 @@
 import ./emit
 import ./firmware { Firmware }
+import ./helpers { built_from }
 import ./image
 import ./isa { Bank, Chip, Home }
 import ./layout
@@ -7,15 +8,13 @@ import ./parser
 import ./samples
 import ./switches
 
-fn built_from(source: Str, bank_size: isa.BankSize) -> Build {
-  build.build(parser.parse(source), Chip { banks: 2, bank_size }, 100)
-}
+fn two_banks_of(bank_size: isa.BankSize) -> Chip { Chip { banks: 2, bank_size } }
 
 // With a switch for every access, the 7 statements gain 6 switches and a wide skip. In the declared
 // order, a and b share a bank, so the first access is free and the other five aren't.
 test "a summary, worked by hand" {
   source = "var a\nvar b\nvar c\nvar d\nskipz a\ninc c\ninc a\ninc d\ninc b\ninc d\nhalt"
-  expect summary(built_from(source, 2)) == """
+  expect summary(built_from(source, two_banks_of(2))) == """
     bank 0  2/2 bytes  a c
     bank 1  2/2 bytes  b d
 
@@ -30,18 +29,19 @@ test "a summary, worked by hand" {
 }
 
 test "the declared order is left out if it doesn't fit" {
-  expect summary(built_from("var a\nvar b\nvar c[2]\nvar d[2]\ninc c\nhalt", 3)).ends_with("""
-                               switches  words
-    a switch for every access         1      3
-    this build                        0      2
+  expect summary(built_from("var a\nvar b\nvar c[2]\nvar d[2]\ninc c\nhalt", two_banks_of(3)))
+    .ends_with("""
+                                 switches  words
+      a switch for every access         1      3
+      this build                        0      2
 
-    saved 1 of 3 words (33.3%)
+      saved 1 of 3 words (33.3%)
 
-    """)
+      """)
 }
 
 test "firmware with no variables saves nothing" {
-  text = summary(built_from("halt", 1))
+  text = summary(built_from("halt", two_banks_of(1)))
   expect text.starts_with("bank 0  0/1 bytes\nbank 1  0/1 bytes\n")
   expect text.ends_with("saved 0 of 1 word (0.0%)\n")
 }
@@ -119,7 +119,7 @@ fn expect_real_counts(sample: samples.Sample) {
 
 test "each bank's row has the variables that were put there, and their bytes" (seed: u64) {
   sample = samples.short(seed)
-  built = build.build(parser.parse(sample.text), sample.chip, isa.max_words)
+  built = built_from(sample.text, sample.chip)
   rows = summary(built).lines()
   for bank in 0..sample.chip.banks {
     var names = List<Text>(), end = 0
@@ -137,7 +137,7 @@ test "each bank's row has the variables that were put there, and their bytes" (s
 
 test "a listing shows the words that were added" {
   source = "var a[2]\nvar b[2]\ntop: in\nskipz a[1]\nstore b[x]\nadd 10\ncall top\nhalt"
-  expect listing(built_from(source, 2).program) == """
+  expect listing(built_from(source, two_banks_of(2)).program) == """
     000  0002  in           ; line 3
     001  1000  bank 0       ; line 4
     002  9701  skipnz [1]   ; line 4, a
@@ -152,7 +152,7 @@ test "a listing shows the words that were added" {
 }
 
 test "the shared bytes get a row even if it's empty, and a bank's row leaves them out" {
-  built = build.build(parser.parse("var a\nhalt"), Chip { banks: 2, bank_size: 12, shared: 10 }, 9)
+  built = built_from("var a\nhalt", Chip { banks: 2, bank_size: 12, shared: 10 })
   expect summary(built)
     .starts_with("bank 0   1/2 bytes  a\nbank 1   0/2 bytes\nshared  0/10 bytes\n\n")
 }

@@ -1,18 +1,6 @@
 import random
 import ./layout
-
-// Tries every bin for every variable, but only one of the bins that have the same room.
-fn can_fit(sizes: [BankSize], room: [Int]) -> Bool {
-  size = sizes.first() else return true
-  for bin, free in room {
-    if free < size or room[..bin].has(free) { continue }
-    var left = copy room
-    left[bin] -= size
-    if can_fit(sizes[1..], left) { return true }
-  }
-
-  false
-}
+import ./model
 
 test "what it finds fits, and it finds nothing only if no placement is roomy" (seed: u64) {
   var rng = random.new(seed)
@@ -31,7 +19,7 @@ test "what it finds fits, and it finds nothing only if no placement is roomy" (s
     if fit(chip, sizes) is some(homes) {
       expect homes.size == sizes.size and layout.lay_out(chip, sizes, homes) is not none
     } else {
-      expect not can_fit(sizes, roomy)
+      expect not model.can_fit(sizes, roomy)
     }
   }
 }

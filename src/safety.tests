@@ -1,15 +1,10 @@
-import ./build
-import ./parser
+import ./helpers { built_from }
 import ./samples { small_chip }
-
-fn built_from(source: Str) -> Program {
-  build.build(parser.parse(source), small_chip, 1000).program
-}
 
 fn passes(built: Program) -> Bool { is_safe(built, find_evidence(built.image.code)) }
 
 test "taking out any switch, or changing its bank, is noticed" (seed: u64) {
-  built = built_from(samples.tangled(seed, true))
+  built = built_from(samples.tangled(seed, true), small_chip).program
   expect passes(built)
   for address, instruction in built.image.code {
     :select(bank) = instruction else continue
@@ -22,14 +17,15 @@ test "taking out any switch, or changing its bank, is noticed" (seed: u64) {
 }
 
 test "an access to the wrong byte of the right bank is noticed" {
-  var built = built_from("var a[2]\ninc a\nhalt")
+  var built = built_from("var a[2]\ninc a\nhalt", small_chip).program
   expect passes(built)
   built.image.code[0] = :update(:increment, isa.Cell { offset: 1 })
   expect not passes(built)
 }
 
 test "evidence that leaves out what can happen is refused" {
-  built = built_from("var a[4]\nvar b\ninc a\ncall sub\ninc a\nhalt\nsub: inc b\nret")
+  built =
+    built_from("var a[4]\nvar b\ninc a\ncall sub\ninc a\nhalt\nsub: inc b\nret", small_chip).program
   var evidence = find_evidence(built.image.code)
   expect is_safe(built, evidence)
   if each(true, false) {

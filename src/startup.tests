@@ -1,4 +1,4 @@
-import ./build
+import ./helpers { built_from }
 import ./model
 import ./parser
 import ./samples
@@ -55,8 +55,7 @@ test "A is cleared just when some path reads it first" (seed: u64, has_recursion
 test "counting the startup code and the firmware apart gives the size of real code" (seed: u64) {
   set_time_limit(120s)
   sample = samples.with_any_values(seed)
-  source = parser.parse(sample.text)
-  built = build.build(source, sample.chip, isa.max_words).program
+  built = built_from(sample.text, sample.chip).program
   homes = built.places.map(place => place.bank)
-  expect count_in_two_parts(source, homes) == built.image.code.size
+  expect count_in_two_parts(parser.parse(sample.text), homes) == built.image.code.size
 }
