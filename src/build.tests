@@ -185,18 +185,6 @@ test "firmware that just fits in its words still does with more banks" (seed: u6
   expect_same_run(sample.text, built.image, sample.input, 500)
 }
 
-// Two banks would have too few bytes.
-test "a lack of room is that of the whole chip" {
-  source = parser.parse("var a[3]\nvar b[3]\nvar c[3]\nvar d[3]\nhalt")
-  expect build(source, small_chip, isa.max_words) fails packing.NoRoom(:no_arrangement)
-}
-
-test "switches count against program memory" {
-  source = parser.parse("var a[4]\nvar b\ninc a\ninc b\nhalt")
-  expect build(source, small_chip, 4).program.image.code.size == 4
-  expect build(source, small_chip, 3) fails TooLong { words: 4 }
-}
-
 test "the size that savings are counted from is a real build's" (seed: u64) {
   source = parser.parse(samples.tangled(seed, true))
   built = build(source, small_chip, isa.max_words)
@@ -207,20 +195,6 @@ test "the size that savings are counted from is a real build's" (seed: u64) {
   expect built.naive.words == code.size
   expect built.naive.switches == source.statements.count(it => it.variable is not none)
   expect built.naive.words >= built.program.image.code.size
-}
-
-// The skip is widened, and its jump goes to the last word.
-fn far_targets(padding: Size) -> Firmware {
-  parser.parse(
-    "var a[4]\nvar b[4]\ncall far\n{"halt\n".repeat(padding)}far: in\nskipz a\ninc b\nret"
-  )
-}
-
-test "code can fill the last word of the largest chip, and no more" {
-  code = build(far_targets(4089), small_chip, isa.max_words).program.image.code
-  expect code.size == 4096
-  expect code[0] == :call(4090) and code[4092] == :jump(4095)
-  expect build(far_targets(4090), small_chip, isa.max_words) fails TooLong { words: 4097 }
 }
 
 // A change to samples.tests that draws other firmware needs a new total, from a
@@ -234,26 +208,6 @@ test "on the whole, code is no longer than it was" {
   }
 
   expect words <= 3512
-}
-
-// The startup code has five words, and leaves b's bank selected.
-fn far_label(padding: Size) -> Firmware {
-  parser.parse("var a[4] = 1\nvar b[4] = 2\ninc b\n{"jump far\n".repeat(padding)}far: halt")
-}
-
-test "startup code can push a label to the last word, and past it the words are still counted" {
-  code = build(far_label(4089), small_chip, isa.max_words).program.image.code
-  expect code.size == 4096 and code[6] == :jump(4095)
-  padding = each(4090, 4091, 4094)
-  expect build(far_label(padding), small_chip, isa.max_words) fails TooLong { words: padding + 7 }
-}
-
-test "a lack of room is reported before startup code that's too long for any chip" {
-  expect build(
-    far_label(4094),
-    Chip { banks: 2, bank_size: 3 },
-    isa.max_words,
-  ) fails packing.NoRoom(_)
 }
 
 test "with starting values, the image does what the firmware says" (seed: u64) {

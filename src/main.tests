@@ -2,9 +2,9 @@
 import server/scenarios { CommandResult, read_file, run_command, write_file }
 import ./isa { Instruction }
 
-fn with_tool(scene: fn()) { scenarios.run(main, autostart: false, scene) }
+pub fn with_tool(scene: fn()) { scenarios.run(main, autostart: false, scene) }
 
-fn refusal(exit_code: u8, message: Str) -> CommandResult {
+pub fn refusal(exit_code: u8, message: Str) -> CommandResult {
   CommandResult { exit_code, stderr: "banker: {message}\n" }
 }
 
@@ -32,7 +32,7 @@ test "run says why it stopped" with scenarios {
   })
 }
 
-fn build_source(source: Str, options: Str = "") -> CommandResult {
+pub fn build_source(source: Str, options: Str = "") -> CommandResult {
   write_file("a.mite", source)
   run_command("build a.mite -o a.bin {options}")
 }
@@ -62,27 +62,6 @@ test "build and run carry all eight bits of a byte" with scenarios {
     expect build_source("top: in\nxor 0x80\nout\njump top").exit_code == 0
     expect run_command("run a.bin", input: "\u{FEFF}\u{80}").stdout == "o;?B\u{0}"
     expect run_command("run a.bin", input: "o;?B\u{0}").stdout == "\u{FEFF}\u{80}"
-  })
-}
-
-test "build says why it refuses, and leaves the old image" with scenarios {
-  with_tool(() => {
-    write_file("a.bin", "old")
-    expect build_source("in\nstore a") == refusal(1, "a.mite:2: `a` isn't declared")
-    expect build_source("var a[33]\nhalt")
-      == refusal(1, "a.mite: `a` needs 33 bytes, but a bank has 32")
-    expect build_source("var a\nvar b\nvar c\nhalt", "--banks 2 --bank-size 1")
-      == refusal(1, "a.mite: the variables need 3 bytes, but the chip has 2 banks of 1")
-    expect build_source("var a[20]\nvar b[20]\nvar c[20]\nhalt", "--banks 2")
-      == refusal(1, "a.mite: the arrays can't fit in 2 banks of 32 bytes unless one straddles two")
-    expect build_source("in\nout\nhalt", "--words 2")
-      == refusal(1, "a.mite: the code needs 3 words, but the chip has 2")
-    expect build_source("halt", each("--banks 9", "--bank-size 0", "--words 4097")).exit_code == 2
-    expect read_file("a.bin") == "old"
-
-    expect run_command("build a.mite -o ./a.mite")
-      == refusal(2, "the image would replace the firmware")
-    expect read_file("a.mite") == "halt"
   })
 }
 
@@ -141,107 +120,6 @@ test "four tasks that fit small banks also fit larger ones" with scenarios {
   with_tool(() => {
     built = build_source("{source}halt", "--words 612 --bank-size {each(19, 32)}")
     expect built.stderr == "" and built.exit_code == 0
-  })
-}
-
-// What a build prints if the firmware has no variables.
-fn plain_summary(words: Size) -> Text {
-  count = "{words}".pad_start(7)
-  """
-    bank 0  0/32 bytes
-    bank 1  0/32 bytes
-    bank 2  0/32 bytes
-    bank 3  0/32 bytes
-
-                                 switches  words
-    a switch for every access           0{count}
-    variables in declared order         0{count}
-    this build                          0{count}
-
-    saved 0 of {words} words (0.0%)
-
-    """
-}
-
-fn warning(path: Str, lines: Str) -> Text {
-  "banker: {path}: warning: calls can nest more than 8 deep, at lines {lines}\n"
-}
-
-fn warned(words: Size, lines: Str) -> CommandResult {
-  CommandResult { stdout: plain_summary(words), stderr: warning("a.mite", lines) }
-}
-
-// r1 calls r2, and so on as far as r8, whose lines are left to the test.
-const seven_routines = """
-  r1: call r2\nret\nr2: call r3\nret\nr3: call r4\nret\nr4: call r5\nret
-  r5: call r6\nret\nr6: call r7\nret\nr7: call r8\nret
-  """
-
-const nine_routines = "{seven_routines}\nr8: call r9\nret\nr9: load 'k'\nout\nret\n"
-const nine_deep = "call r1\nhalt\n{nine_routines}"
-
-test "nine calls get a warning, and an image that faults" with scenarios {
-  with_tool(() => {
-    expect build_source(nine_deep) == warned(21, "1, 3, 5, 7, 9, 11, 13, 15, 17")
-    expect run_command("run a.bin")
-      == refusal(1, "fault at 010: calls are nested too deeply for the stack")
-  })
-}
-
-test "eight calls and a jump get no warning" with scenarios {
-  with_tool(() => {
-    source = "call r1\nhalt\n{seven_routines}\nr8: jump tail\ntail: load 'k'\nout\nret\n"
-    expect build_source(source) == CommandResult { stdout: plain_summary(20) }
-    expect run_command("run a.bin") == CommandResult { stdout: "k" }
-  })
-}
-
-test "a rare path gets the warning, if its lines are the lowest" with scenarios {
-  with_tool(() => {
-    expect build_source("top: in\ncall r2\nskipne 255\ncall r1\ncall r1\njump top\n{nine_routines}")
-      == warned(25, "4, 7, 9, 11, 13, 15, 17, 19, 21")
-  })
-}
-
-test "so does a routine that's left by a jump back to its caller" with scenarios {
-  with_tool(() => {
-    source = "; wait is left by a jump\ntop: call wait\nhalt\nwait: in\nskipeq 'q'\njump top\nret\n"
-    expect build_source(source) == warned(6, "2, 2, 2, 2, 2, 2, 2, 2, 2")
-  })
-}
-
-test "so does recursion that stays shallow, and it still runs" with scenarios {
-  with_tool(() => {
-    expect build_source("load 2\ncall down\nhalt\ndown: skipne 0\nret\nsub 1\ncall down\nret\n")
-      == warned(8, "2, 7, 7, 7, 7, 7, 7, 7, 7")
-    expect run_command("run a.bin") == CommandResult {}
-  })
-}
-
-test "recursion after a call that can't return gets no warning" with scenarios {
-  with_tool(() => {
-    expect build_source("call stop\ncall again\nhalt\nstop: halt\nagain: call again\nret\n")
-      == CommandResult { stdout: plain_summary(6) }
-  })
-}
-
-test "a build that writes no image gives no warning" with scenarios {
-  with_tool(() => {
-    expect build_source(nine_deep, "--words 20")
-      == refusal(1, "a.mite: the code needs 21 words, but the chip has 20")
-    expect run_command("build a.mite -o a.mite")
-      == refusal(2, "the image would replace the firmware")
-    expect run_command("build a.mite -o missing/a.bin")
-      == refusal(2, `"missing/a.bin": no such file or folder`)
-  })
-}
-
-test "the warning has the path as it was given, and the source's lines" with scenarios {
-  with_tool(() => {
-    write_file("a.mite", "var a[32]\nvar b\n\ntop: skipz a\ninc b\n; again\ncall top\nret")
-    path = each("./a.mite", ".//a.mite", "././a.mite")
-    expect run_command("build {path} -o a.bin --listing").stderr
-      == warning(path, "7, 7, 7, 7, 7, 7, 7, 7, 7")
   })
 }
 
@@ -320,36 +198,6 @@ test "a switch goes before a skip that reads a shared variable" with scenarios {
   })
 }
 
-test "marked variables that don't fit are refused at the first one's line" with scenarios {
-  with_tool(() => {
-    source = "var a shared\nvar b\nvar log[2] shared\nvar c shared\ninc a\nhalt\n"
-    expect build_source(source, "--banks 2 --bank-size 8 --shared 2") == refusal(
-      1,
-      "a.mite:3: with `log`, the variables marked shared need 3 bytes, but the chip shares 2",
-    )
-
-    expect build_source(source) == refusal(
-      1,
-      "a.mite:1: with `a`, the variables marked shared need 1 byte, but the chip shares 0",
-    )
-
-    expect read_file("a.bin") is none
-  })
-}
-
-test "--shared goes from 0 to one less than --bank-size" with scenarios {
-  with_tool(() => {
-    for good in ["0", "31", "255 --bank-size 256"] {
-      expect build_source("halt", "--shared {good}").exit_code == 0
-    }
-
-    for bad in ["4 --banks 2 --bank-size 4", "32", "256 --bank-size 256", "-1", "some"] {
-      refused = build_source("halt", "--shared {bad}")
-      expect refused.exit_code == 2 and refused.stdout == "" and refused.stderr.contains("--shared")
-    }
-  })
-}
-
 test "an array that's too large for a bank's own bytes can be shared" with scenarios {
   with_tool(() => {
     code = "index 2\ninc a[1]\ninc log[x]\ninc a\ninc b[1]\ninc log\ninc b\nhalt\n"
@@ -366,38 +214,6 @@ test "an array that's too large for a bank's own bytes can be shared" with scena
       saved 5 of 14 words (35.7%)
 
       """
-  })
-}
-
-test "a refusal for lack of room gives the own and the shared bytes separately" with scenarios {
-  with_tool(() => {
-    bank = "2 own bytes plus 2 shared"
-    expect build_source("var log[3]\ninc log\nhalt\n", "--banks 2 --bank-size 4 --shared 2")
-      == refusal(1, "a.mite: `log` needs 3 bytes, but a bank has {bank}")
-    expect build_source(
-      "var a[2]\nvar b[2]\nvar c[2]\nvar d\nhalt",
-      "--banks 2 --bank-size 4 --shared 2",
-    ) == refusal(1, "a.mite: the variables need 7 bytes, but the chip has 2 banks of {bank}")
-
-    chip = "--banks 2 --bank-size 5 --shared 4"
-    roomy = "1 own byte plus 4 shared"
-    expect build_source("var log[4]\nvar a shared\nhalt", chip) == refusal(
-      1,
-      "a.mite: `log` needs 4 bytes, but a bank has {roomy}, of which marked variables take 1",
-    )
-
-    expect build_source("var a[3]\nvar b[2]\nhalt", chip) == refusal(
-      1,
-      "a.mite: the arrays can't fit in 2 banks of {roomy} bytes unless one straddles two",
-    )
-  })
-}
-
-test "shared bytes leave the stack warning as it is" with scenarios {
-  with_tool(() => {
-    source = "var a[28]\nvar b[28]\nvar s shared\ntop: inc a\nskipz s\ninc b\ncall top\nret"
-    expect build_source(source, "--shared 4").stderr
-      == warning("a.mite", "7, 7, 7, 7, 7, 7, 7, 7, 7")
   })
 }
 
@@ -494,30 +310,11 @@ test "a shared variable can have a starting value" with scenarios {
   })
 }
 
-test "build refuses bad starting values, and counts good ones against --words" with scenarios {
-  with_tool(() => {
-    expect build_source("var a = 1\nvar b[2] = 1 2 0\nhalt\n")
-      == refusal(1, "a.mite:2: `b` has 2 bytes, but 3 values")
-    expect build_source("var a\nvar b = 255\nvar c = 256\nhalt\n")
-      == refusal(1, "a.mite:3: `256` isn't from 0 to 255")
-    expect build_source("var a = 65\nload a\nout\nhalt\n", "--words 4")
-      == refusal(1, "a.mite: the code needs 5 words, but the chip has 4")
-    expect run_command("build a.mite -o a.bin --words 5").exit_code == 0
-  })
-}
-
 test "a jump or a call to the first instruction doesn't set the values again" with scenarios {
   with_tool(() => {
     source = "top: in\nload n\nout\ninc n\n{each("jump", "call")} top\nhalt\nvar n = 'a'"
     expect build_source(source).exit_code == 0
     expect run_command("run a.bin", input: "...") == CommandResult { stdout: "abc" }
-  })
-}
-
-test "starting values leave the stack warning's lines as they are" with scenarios {
-  with_tool(() => {
-    expect build_source("{nine_deep}var a[2] = 1 2").stderr
-      == warning("a.mite", "1, 3, 5, 7, 9, 11, 13, 15, 17")
   })
 }
 
@@ -547,21 +344,6 @@ test "A is still zero at the first instruction, and the word for that is counted
   })
 }
 
-const threes = "96 96 74 74 73 73 72 72 71 71 70 70 69 69 68 68 67 67 66 66 66 65 65 65"
-const fours = "216 208 72 72 69 68 66 65 64 63 62 62 60 59 58 58 57 57 55 55 54 53 52 52 52 51"
-
-test "arrays that fit three or four to a bank are built" with scenarios {
-  var source = ""
-  for i, size in each(threes, fours).words().list() { source.add("var v{i + 1}[{size}]\n") }
-
-  with_tool(() => {
-    chip = "--banks 8 --bank-size 256"
-    expect build_source("{source}out\nhalt\n", "{chip} --words 1")
-      == refusal(1, "a.mite: the code needs 2 words, but the chip has 1")
-    expect run_command("build a.mite -o a.bin {chip}").exit_code == 0
-  })
-}
-
 test "copies between small arrays take no more words on four banks than on two" with scenarios {
   var source = ""
   for array in "a[8] b[2] c[6] d[4] e[8] f[2] g[6] h[10]".words() { source.add("var {array}\n") }
@@ -585,19 +367,6 @@ test "copies between small arrays take no more words on four banks than on two" 
     expect build_source("{source}halt\n", "--words 88 {chip}")
       == refusal(1, "a.mite: the code needs 89 words, but the chip has 88")
     expect run_command("build a.mite -o a.bin --words 89 {chip}").exit_code == 0
-  })
-}
-
-test "a refusal names the mistake that was made" with scenarios {
-  form = "expected var NAME[SIZE] shared = VALUE ..., with only NAME required"
-  (source, message) = each(
-    ("var b\nvar a = 5 shared\nhalt\n", form),
-    ("var b\nvar a = n\nconst n = 2\nhalt\n", "`n` has to be declared before this line"),
-    ("in\ntop: var b\nhalt\n", "`var b` isn't an instruction"),
-  )
-
-  with_tool(() => {
-    expect build_source(source, "--shared 2") == refusal(1, "a.mite:2: {message}")
   })
 }
 
@@ -701,31 +470,6 @@ test "a loop starts after the startup code's load 0, and X past the bank faults"
 
     fault = refusal(1, "fault at 005: the access is past the end of the bank")
     expect run_command("run a.bin", input: "103") == CommandResult { ..fault, stdout: "aba" }
-  })
-}
-
-test "startup code that pushes a label past the last word is counted in full" with scenarios {
-  with_tool(() => {
-    source = "var a[4] = 1\nvar b[4] = 2\ninc b\ninc a\njump far\n{"out\n".repeat(4092)}far: halt\n"
-    expect build_source(source, "--banks 2 --bank-size 4 --words 4096")
-      == refusal(1, "a.mite: the code needs 4102 words, but the chip has 4096")
-  })
-}
-
-test "arrays that fill every own and shared byte aren't refused for room" with scenarios {
-  with_tool(() => {
-    source = "var v1[6]\nvar v2[5]\nvar v3[5]\nvar v4[4]\nvar v5[3]\nvar v6[3]\nout\nhalt\n"
-    expect build_source(source, "--banks 2 --bank-size 16 --shared 6 --words 1")
-      == refusal(1, "a.mite: the code needs 2 words, but the chip has 1")
-  })
-}
-
-test "an array isn't split between a bank's own bytes and the shared ones" with scenarios {
-  with_tool(() => {
-    source = "var v1[7]\nvar v2[7]\nvar v3[7]\nvar v4[4]\nhalt\n"
-    memory = "3 banks of 10 own bytes plus 2 shared bytes"
-    expect build_source(source, "--banks 3 --bank-size 12 --shared 2")
-      == refusal(1, "a.mite: the arrays can't fit in {memory} unless one straddles two")
   })
 }
 
