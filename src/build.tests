@@ -9,7 +9,7 @@ import ./samples { small_chip }
 
 // What the image does
 
-test "the image does what the firmware says" (seed: u64, has_recursion: Bool) {
+test "the image does what tangled firmware says" (seed: u64, has_recursion: Bool) {
   text = samples.tangled(seed, has_recursion)
   built = built_from(text, small_chip).program
   var rng = random.new(seed)
@@ -26,7 +26,7 @@ test "the image does what the firmware says, on any chip" (seed: u64) {
   )
 }
 
-test "so does an image that needs every bit of an address" {
+test "an image that needs every bit of an address does what its firmware says" {
   set_time_limit(120s)
   sample = samples.long(u64(each(0..8)))
   image = built_from(sample.text, sample.chip).program.image
@@ -59,7 +59,7 @@ test "no switch is missing or needless, with recursion or on any chip" (seed: u6
   expect_just_the_needed_switches(built_from(sample.text, sample.chip).program)
 }
 
-test "nor in long firmware" {
+test "no switch is missing or needless in long firmware" {
   set_time_limit(120s)
   sample = samples.long(u64(each(8..12)))
   expect_just_the_needed_switches(built_from(sample.text, sample.chip).program)

@@ -88,8 +88,8 @@ fn nested_source(seed: u64) -> Text {
   "var a[4]\nvar b[4]\njump r0_0\n{routines.join("")}halt\n"
 }
 
-// The model, from the ticket's words. It follows every path of the source with its whole stack, and
-// keeps the lowest list of nine. It steps over a ninth call if that can return.
+// A model of the warning as README.md describes it. It follows every path of the source with its
+// whole stack, and keeps the lowest list of nine. It steps over a ninth call if that can return.
 fn lowest_list(statements: [Statement]) -> List<Size>? {
   returns = returning_statements(statements)
   var lists = List<List<Size>>(), seen = Set<(Size, List<Size>)>()
@@ -133,7 +133,7 @@ fn returning_statements(statements: [Statement]) -> List<Bool> {
   returns
 }
 
-test "the list is the lowest that any path of the source has open" (seed: u64) {
+test "the list of calls is the lowest that any path of the source has open" (seed: u64) {
   text = nested_source(seed)
   expect deep_lines(text) == lowest_list(parser.parse(text).statements)
 }
@@ -148,7 +148,7 @@ test "the random firmware often fits, and often overflows with and without recur
 }
 
 // The four lines are entered with seven calls open, so they can overflow with or without recursion.
-test "it's also the lowest for every routine of four lines" {
+test "the list of calls is the lowest for every routine of four lines" {
   var choices: List<Text> = ["ret", "halt", "skipeq 0"], start = ""
   for line in 0..4 { choices.extend(["jump s{line}", "call s{line}"]) }
   for i in 0..7 { start.add("r{i}: call r{i + 1}\nret\n") }
@@ -167,7 +167,7 @@ test "it's also the lowest for every routine of four lines" {
   }
 }
 
-test "evidence that leaves out what can happen is refused" {
+test "evidence that leaves out a depth or a return is refused" {
   code = parser.parse("call r1\nhalt\n{chain(8)}").statements.map(it => it.instruction)
   :fits(found) = analyze(code) else panic("eight calls fit")
   expect rules_out_overflow(code, found)

@@ -21,7 +21,9 @@ test "variables are packed whenever they can be" (small_sizes: SmallSizes) {
   }
 }
 
-test "and on other chips, whose banks they nearly fill" (seed: u64) {
+test "variables that nearly fill the banks of any small chip are packed if they can be" (
+  seed: u64,
+) {
   var rng = random.new(seed), sizes = List<BankSize>()
   other = Chip { banks: rng.between(2, 4), bank_size: rng.between(1, 24) }
   while sizes.size < 9 {

@@ -147,7 +147,7 @@ test "a var line whose parts run together, or are out of order, is shown the who
   expect complaint("const n = 2\nvar {name}{rest}\nhalt") == "2: {var_form}"
 }
 
-test "so is one whose brackets are empty, or run into the next word" {
+test "a var line whose brackets are empty, or run into the next word, is shown the whole form" {
   name = each("a[]", "a[]shared", "a[2]shared")
   expect complaint("var {name}{each("", " shared", " = 1 2")}\nhalt") == "1: {var_form}"
 }
@@ -186,7 +186,7 @@ test "a name is only called undeclared if no line declares it" {
   }
 }
 
-test "nor if its own line does" {
+test "a name that's used on the line that declares it isn't called undeclared" {
   expect complaint("\u{FEFF}const n = n\nhalt") == "1: `n` has to be declared before this line"
   expect complaint(each("var n = n", "var n[n]")) == "1: can't read `n` as a number"
 }

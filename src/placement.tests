@@ -1,3 +1,6 @@
+// Most of these judge `improve_banks_and_sharing` by itself, on just the chip that they name.
+// That's only part of what `build` runs: `choose` also searches with fewer banks, and skips this
+// step on a chip with a bank to spare, which could hide a poor result here.
 import random
 import ./isa { Bank }
 import ./layout
@@ -5,18 +8,18 @@ import ./packing
 import ./parser
 import ./samples { small_chip }
 
-// Returns the size of the code in the order of declaration, and after placement.
-fn sizes_before_and_after(source: Firmware, chip: Chip) -> (Size, Size) {
+// Returns the size of the code with the homes that `pack` finds, and after improving them.
+fn words_before_and_after_improving(source: Firmware, chip: Chip) -> (Size, Size) {
   sizes = source.variables.map(variable => variable.size)
   start = packing.pack(chip, source.variables)
-  banks = improve_banks_and_sharing(source, chip, start)
-  expect layout.lay_out(chip, sizes, banks) is not none
-  (count_words(source, start), count_words(source, banks))
+  homes = improve_banks_and_sharing(source, chip, start)
+  expect layout.lay_out(chip, sizes, homes) is not none
+  (count_words(source, start), count_words(source, homes))
 }
 
-test "placement fits, and never makes the code longer" (seed: u64) {
+test "improving the homes keeps them fitting, and never makes the code longer" (seed: u64) {
   source = parser.parse(samples.tangled(seed, true))
-  (before, after) = sizes_before_and_after(source, small_chip)
+  (before, after) = words_before_and_after_improving(source, small_chip)
   expect after <= before
 }
 
@@ -31,7 +34,7 @@ test "four tasks whose variables were declared in turn get a bank each" {
   }
 
   source = parser.parse("{text}halt")
-  expect sizes_before_and_after(source, Chip { banks: 4, bank_size: 8 }).1 == 97 + 3
+  expect words_before_and_after_improving(source, Chip { banks: 4, bank_size: 8 }).1 == 97 + 3
 }
 
 // One task for each bank, run one after another. A task has from half to seven eighths of a bank,
@@ -63,7 +66,7 @@ test "tasks that could have a bank each need no more switches than that, with ro
   (banks, bank_size) = each((2, 256), (4, 32), (4, 128), (8, 64))
   chip = Chip { banks, bank_size }
   source = separate_tasks(u64(each(0..4)), chip)
-  expect sizes_before_and_after(source, chip).1 - source.statements.size <= chip.banks - 1
+  expect words_before_and_after_improving(source, chip).1 - source.statements.size <= chip.banks - 1
 }
 
 // Tries every home for every variable, after the first few, which have the `chosen` ones.
@@ -77,12 +80,12 @@ fn fewest_words(source: Firmware, chip: Chip, chosen: [Home] = []) -> Size? {
 // The search doesn't promise the best, so the seeds are fixed.
 test "on small firmware, no placement is better" {
   source = parser.parse(samples.tangled(u64(each(0..40)), true))
-  expect sizes_before_and_after(source, small_chip).1 == fewest_words(source, small_chip)
+  expect words_before_and_after_improving(source, small_chip).1 == fewest_words(source, small_chip)
 }
 
 // The variables fill 10 of 32 bytes, so only the searches with up to four banks are made. The
 // search doesn't promise the best, so the seeds are fixed.
-test "on a chip that's mostly empty, the placement is as good as any in four banks" {
+test "on a chip that's mostly empty, choose's placement is as good as any in four banks" {
   set_time_limit(120s)
   source = parser.parse(samples.tangled(u64(each(0..10)), true))
   best = fewest_words(source, Chip { banks: 4, bank_size: 4 }) else panic("it fits in three")
@@ -96,7 +99,7 @@ test "arrays that only fit apart from those they're used with are still placed" 
   chip = Chip { banks: 2, bank_size: 10 }
   var rng = random.new(0)
   expect Affinity.new(source, chip, [0, 0, 0, 0, 0, 0]).grow_banks(edit rng) is none
-  expect sizes_before_and_after(source, chip).1 == fewest_words(source, chip)
+  expect words_before_and_after_improving(source, chip).1 == fewest_words(source, chip)
 }
 
 // The search doesn't promise the best, so the seeds are fixed. The last two chips are full.
@@ -105,10 +108,11 @@ test "with shared bytes too, no placement of small firmware is better" {
   source = parser.parse(samples.tangled(u64(each(0..12)), true))
   (banks, own, shared) = each((3, 4, 1), (3, 3, 2), (2, 4, 2), (3, 2, 4))
   chip = Chip { banks, bank_size: own + shared, shared }
-  expect sizes_before_and_after(source, chip).1 == fewest_words(source, chip)
+  expect words_before_and_after_improving(source, chip).1 == fewest_words(source, chip)
 }
 
-fn shared_names(text: Str, chip: Chip) -> List<Text> {
+// Returns the names of the variables that improving the homes leaves shared.
+fn shared_after_improving(text: Str, chip: Chip) -> List<Text> {
   source = parser.parse(text)
   var names = List<Text>()
   for i, home in improve_banks_and_sharing(source, chip, packing.pack(chip, source.variables)) {
@@ -122,7 +126,7 @@ test "the most used variable isn't shared if another saves more" {
   first = "inc busy\ninc busy\ninc a\ninc busy\ninc flag\n".repeat(10)
   second = "inc b\ninc c\ninc b\ninc flag\n".repeat(10)
   text = "var busy\nvar a\nvar b\nvar c\nvar flag\n{first}{second}halt"
-  expect shared_names(text, Chip { banks: 2, bank_size: 3, shared: 1 }) == ["flag"]
+  expect shared_after_improving(text, Chip { banks: 2, bank_size: 3, shared: 1 }) == ["flag"]
 }
 
 // Each task's array fills a bank, and is too large to share.
@@ -138,8 +142,8 @@ fn log_and_flags(log_trips: Size) -> Text {
 
 test "an array is shared, or else two flags, whichever saves more" {
   chip = Chip { banks: 3, bank_size: 6, shared: 2 }
-  expect shared_names(log_and_flags(39), chip) == ["up", "down"]
-  expect shared_names(log_and_flags(41), chip) == ["log"]
+  expect shared_after_improving(log_and_flags(39), chip) == ["up", "down"]
+  expect shared_after_improving(log_and_flags(41), chip) == ["log"]
 }
 
 // Sharing only some of the arguments would save nothing.
@@ -155,5 +159,5 @@ test "the arguments of a routine that every task calls are all shared" {
 
   text = "{variables}{code}halt\nsum: load p\nadd q[1]\nstore r\nret"
   chip = Chip { banks: 4, bank_size: each(16, 20), shared: 4 }
-  expect shared_names(text, chip) == ["p", "q", "r"]
+  expect shared_after_improving(text, chip) == ["p", "q", "r"]
 }

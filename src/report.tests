@@ -81,12 +81,12 @@ test "each count in the summary is that of real code" (seed: u64) {
   expect_real_counts(samples.short(seed))
 }
 
-test "and so it is with shared bytes" (seed: u64) {
+test "with shared bytes, each count in the summary is that of real code" (seed: u64) {
   set_time_limit(120s)
   expect_real_counts(samples.short_with_shared(seed))
 }
 
-test "and with thousands of words" {
+test "with thousands of words, each count in the summary is that of real code" {
   set_time_limit(120s)
   expect_real_counts(samples.long(u64(each(0..3))))
 }

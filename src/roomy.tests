@@ -2,7 +2,7 @@ import random
 import ./layout
 import ./model
 
-test "what it finds fits, and it finds nothing only if no placement is roomy" (seed: u64) {
+test "the roomy search's homes fit, and it only finds none if no placement is roomy" (seed: u64) {
   var rng = random.new(seed)
   for _ in 0..50 {
     (own, shared) = (rng.between(4, 128), [0, rng.below(128)][rng.below(2)])

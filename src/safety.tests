@@ -23,7 +23,7 @@ test "an access to the wrong byte of the right bank is noticed" {
   expect not passes(built)
 }
 
-test "evidence that leaves out what can happen is refused" {
+test "evidence that leaves out a bank that can be selected is refused" {
   built =
     built_from("var a[4]\nvar b\ninc a\ncall sub\ninc a\nhalt\nsub: inc b\nret", small_chip).program
   var evidence = find_evidence(built.image.code)

@@ -109,7 +109,10 @@ test "with shared bytes, the image does what the firmware says, with just the ne
   expect_a_right_build(samples.short_with_shared(seed), 1000)
 }
 
-test "so does tangled firmware with shared bytes" (seed: u64, has_recursion: Bool) {
+test "tangled firmware with shared bytes runs rightly, with just the needed switches" (
+  seed: u64,
+  has_recursion: Bool,
+) {
   set_time_limit(120s)
   var rng = random.new(seed)
   shared = rng.between(1, 6)
@@ -118,7 +121,7 @@ test "so does tangled firmware with shared bytes" (seed: u64, has_recursion: Boo
   expect_a_right_build(Sample { text, chip, input: List.filled_by(20, _ => u8(rng.below(4))) }, 500)
 }
 
-test "so does long firmware with shared bytes" {
+test "long firmware with shared bytes runs rightly, with just the needed switches" {
   set_time_limit(120s)
   expect_a_right_build(samples.long_with_shared(u64(each(0..3))), 20_000)
 }

@@ -61,14 +61,14 @@ test "a rare path gets the warning, if its lines are the lowest" with scenarios 
   })
 }
 
-test "so does a routine that's left by a jump back to its caller" with scenarios {
+test "a routine that's left by a jump back to its caller gets the warning" with scenarios {
   with_tool(() => {
     source = "; wait is left by a jump\ntop: call wait\nhalt\nwait: in\nskipeq 'q'\njump top\nret\n"
     expect build_source(source) == warned(6, "2, 2, 2, 2, 2, 2, 2, 2, 2")
   })
 }
 
-test "so does recursion that stays shallow, and it still runs" with scenarios {
+test "recursion that stays shallow gets the warning, and still runs" with scenarios {
   with_tool(() => {
     expect build_source("load 2\ncall down\nhalt\ndown: skipne 0\nret\nsub 1\ncall down\nret\n")
       == warned(8, "2, 7, 7, 7, 7, 7, 7, 7, 7")
