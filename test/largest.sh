@@ -1,6 +1,7 @@
 #!/bin/sh
 # Builds and runs firmware that fills the largest chip's data and program memory.
 set -eu
+. "$(dirname "$0")/helpers.sh"
 
 # 64 tasks of 32 variables, declared in a shuffled order. Each stores a byte of input in all of its
 # variables, and then prints the sum of 28 of them.
@@ -42,13 +43,7 @@ set -- $(grep '^this build' report)
 [ "$3" -le 7 ]
 
 # The hardest case for the analysis: any of a thousand variables can come before any other.
-awk 'BEGIN {
-  for (i = 0; i < 1000; i++) print "var v" i
-  print "top: in"
-  for (i = 0; i < 1000; i++) print "skipeq " i % 256 "\njump after" i "\ninc v" i "\nafter" i ":"
-  print "load v999\nout\njump top"
-}' > branches.mite
-
+write_branches
 "$PROGRAM" build branches.mite -o branches.bin --banks 8 --bank-size 256 --words 4096 > report
 printf '\347\0\347' | "$PROGRAM" run branches.bin > out
 printf '\1\1\2' | cmp - out

@@ -2,6 +2,7 @@
 # Builds and runs firmware that fills the largest chip's data memory, and most of its program
 # memory, with few shared bytes and with many.
 set -eu
+. "$(dirname "$0")/helpers.sh"
 
 # Eight tasks each have a bank's worth of variables, and there's a counter for each shared byte.
 # A task stores a byte of input in all of its variables, counting as it goes, and then prints the
@@ -43,13 +44,7 @@ build_tasks 128 '\10'
 build_tasks 255 '\5'
 
 # Any of a thousand variables can come before any other, so sharing one reaches all the way round.
-awk 'BEGIN {
-  for (i = 0; i < 1000; i++) print "var v" i
-  print "top: in"
-  for (i = 0; i < 1000; i++) print "skipeq " i % 256 "\njump after" i "\ninc v" i "\nafter" i ":"
-  print "load v999\nout\njump top"
-}' > branches.mite
-
+write_branches
 timeout 30 "$PROGRAM" build branches.mite -o branches.bin --banks 8 --bank-size 256 --shared 149 \
   --words 4096 > report
 printf '\347\0\347' | "$PROGRAM" run branches.bin > out

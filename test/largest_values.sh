@@ -2,6 +2,7 @@
 # Builds and runs firmware whose starting values fill the largest chip's program memory, and has
 # firmware refused whose values go far past it.
 set -eu
+. "$(dirname "$0")/helpers.sh"
 
 build() {
   timeout 60 "$PROGRAM" build values.mite -o values.bin --banks 8 --bank-size 256 --words 4096 "$@"
@@ -30,9 +31,7 @@ printf '\1\355\356' | "$PROGRAM" run values.bin > out
 printf 'BCDEFGHIDEFGHIJKEFGHIJK\0' | cmp - out
 
 expect_refusal() {
-  code=0
-  build --shared "$1" > report 2> err || code=$?
-  [ "$code" = 1 ]
+  expect_exit 1 build --shared "$1"
   grep -q "^banker: values.mite: the code needs $2 words, but the chip has 4096$" err
 }
 
