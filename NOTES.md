@@ -26,7 +26,6 @@ None.
 These are the ones that neither SPEC.md nor README.md gives.
 
 ### Firmware
-- Firmware has to end with a `jump`, `ret` or `halt` that can't be skipped, and can't use `bank`.
 - Variables, constants and labels share one set of names. `shared` can be a name, and `x` can't.
   Only a `const` or `var` line needs its constants declared before it. Otherwise the order is free.
 - Only an instruction can follow a label on its line.

@@ -190,6 +190,7 @@ test "copies between small arrays take no more words on four banks than on two" 
 // The examples
 
 const oven: [u8] = embed "../examples/oven.mite"
+const marks: [u8] = embed "../examples/marks.mite"
 
 test "the oven works on any chip that it fits" with scenarios {
   with_tool(() => {
@@ -208,7 +209,7 @@ test "the oven works on any chip that it fits" with scenarios {
   })
 }
 
-test "the README's example" with scenarios {
+test "the oven saves the words that the README shows" with scenarios {
   with_tool(() => {
     write_file("oven.mite", oven)
     expect run_command("build oven.mite -o oven.bin --bank-size 8").stdout
@@ -220,10 +221,10 @@ test "the README's example" with scenarios {
   })
 }
 
-test "the README's starting values" with scenarios {
+test "starting values get the listing that the README shows" with scenarios {
   with_tool(() => {
-    source = "var limit = 200\nvar marks[4] = '-' 0 0x23\nload marks[2]\nout\nhalt\n"
-    expect build_source(source, "--listing").stdout.starts_with("""
+    write_file("marks.mite", marks)
+    expect run_command("build marks.mite -o marks.bin --listing").stdout.starts_with("""
       000  40c8  load 200   ; line 1
       001  d000  store [0]  ; line 1, limit
       002  402d  load 45    ; line 2
